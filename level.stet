@@ -1,0 +1,75 @@
+// One level of the cascade: a catalogue merged with a sample of the next level.
+//
+// The merged entries are stored in blocks of four, and the last entry of each full block goes into
+// the sample that the level before borrows. So if n entries of that sample are shorter than a peak,
+// the first entry that isn't shorter is in block n, and three comparisons find it.
+
+import ./catalogue { Catalogue }
+
+const block_size = 4
+
+// This fills the slots after the last entry. No peak is longer, so a search never passes one. A
+// real line may have this wavelength too, since padding is never recognized by its value.
+const padding = Int.max_value()
+
+// Where an entry leads. Each bridge counts the entries of one kind that come before it.
+pub data Bridges {
+  rank: Int,        // Its place among its own catalogue's lines.
+  next_block: Int,  // The block to search in the next level.
+}
+
+// Every entry is either the catalogue's own or borrowed, so one count for the block and one bit for
+// each entry hold both bridges of all four.
+type Block {
+  // The last entry's wavelength is in the sample. A peak that gets here isn't longer than that.
+  wavelengths: [Int; block_size - 1] = [padding; block_size - 1],
+
+  // Bit k is set if entry k is borrowed. The bits above those count the borrowed entries in earlier
+  // blocks.
+  borrowed: u64,
+}
+
+// There's always a slot after the last entry, for the peaks that are beyond them all.
+pub type Level { pub readonly catalogue: Catalogue, blocks: List<Block> }
+
+// Merges a catalogue with the next level's sample. Returns the level, and its own sample.
+pub fn merge(take catalogue: Catalogue, next_sample: [Int]) -> (Level, List<Int>) {
+  lines = catalogue.lines[..]
+  entry_count = lines.size + next_sample.size
+  var blocks = List<Block>(), sample = List<Int>()
+  blocks.reserve(entry_count / block_size + 1)
+  sample.reserve(entry_count / block_size)
+
+  var block = Block { borrowed: 0 }, borrowed_count = 0
+  for entry in 0..entry_count {
+    own_count = entry - borrowed_count
+    is_borrowed = own_count == lines.size
+      or (next_sample.get(borrowed_count) is some(next) and next < lines[own_count].wavelength)
+    wavelength = if is_borrowed { next_sample[borrowed_count] } else { lines[own_count].wavelength }
+    borrowed_count += Int(is_borrowed)
+
+    slot = entry % block_size
+    block.borrowed |= u64(is_borrowed) << slot
+    if slot < block_size - 1 {
+      block.wavelengths[slot] = wavelength
+    } else {
+      sample.push(wavelength)
+      blocks.push(block)
+      block = Block { borrowed: u64(borrowed_count) << block_size }
+    }
+  }
+
+  blocks.push(block)
+  (Level { catalogue, blocks }, sample)
+}
+
+// Returns the bridges of the first entry that isn't shorter than the peak, given its block.
+pub inline fn Level.bridges(self, peak: Int, block_index: Int) -> Bridges {
+  block = @blocks[block_index]
+  var slot = 0
+  for wavelength in block.wavelengths { slot += Int(wavelength < peak) }
+
+  earlier_slots = (u64(1) << slot) - 1
+  borrowed_count = Int(block.borrowed >> block_size) + (block.borrowed & earlier_slots).count_ones()
+  Bridges { rank: block_index * block_size + slot - borrowed_count, next_block: borrowed_count }
+}
