@@ -6,7 +6,7 @@
 pub module
 
 import ./catalogue { Catalogue }
-import ./level { Level, merge }
+import ./level { Level, add_forecasts, lookahead, merge }
 
 // An emission line: its `wavelength`, and its `position` in its catalogue, counting from 0. If the
 // wavelength is repeated there, that's the position of the first.
@@ -43,6 +43,7 @@ pub fn Index.new(catalogues: [List<Int>]) -> Index fails Unsorted {
   }
 
   levels.reverse()
+  add_forecasts(edit levels)
   Index { levels, top_sample: sample }
 }
 
@@ -56,13 +57,16 @@ fn check_sorted(catalogues: [List<Int>]) fails Unsorted {
 
 // Returns the line nearest the peak in each catalogue, in the catalogues' order. A tie goes to the
 // shorter wavelength, and an empty catalogue gives none.
-pub fn Index.nearest(self, peak: Int) -> List<Line?> {
+pub simd fn Index.nearest(self, peak: Int) -> List<Line?> {
   claim result.size == @levels.size
 
   var answers = List<Line?>()
   answers.reserve(@levels.size)
   var block = @top_sample.partition_point(wavelength => wavelength < peak)
-  for level in @levels {
+
+  // This loop has no vectors. `simd` is there so that counting bits takes one instruction.
+  for depth, level in @levels {
+    if @levels.get(depth + lookahead) is some(later) { later.prefetch(level.forecast(block)) }
     bridges = level.bridges(peak, block)
     answers.push(level.catalogue.nearest(peak, bridges.rank))
     block = bridges.next_block

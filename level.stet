@@ -8,6 +8,10 @@ import ./catalogue { Catalogue }
 
 const block_size = 4
 
+// A query learns each block's index from the block before, so it would wait for memory at every
+// level. Instead it starts loading what it will probably need this many levels early.
+pub const lookahead = 8
+
 // This fills the slots after the last entry. No peak is longer, so a search never passes one. A
 // real line may have this wavelength too, since padding is never recognized by its value.
 const padding = Int.max_value()
@@ -27,7 +31,13 @@ type Block {
   // Bit k is set if entry k is borrowed. The bits above those count the borrowed entries in earlier
   // blocks.
   borrowed: u64,
+
+  // Roughly where this block's peaks will be, `lookahead` levels on. It's only used to prefetch, so
+  // a bad forecast costs time and can't change an answer.
+  forecast: Forecast = Forecast { block: 0, rank: 0 },
 }
+
+pub type Forecast { block: Size, rank: Size }
 
 // There's always a slot after the last entry, for the peaks that are beyond them all.
 pub type Level { pub readonly catalogue: Catalogue, blocks: List<Block> }
@@ -72,4 +82,29 @@ pub inline fn Level.bridges(self, peak: Int, block_index: Int) -> Bridges {
   earlier_slots = (u64(1) << slot) - 1
   borrowed_count = Int(block.borrowed >> block_size) + (block.borrowed & earlier_slots).count_ones()
   Bridges { rank: block_index * block_size + slot - borrowed_count, next_block: borrowed_count }
+}
+
+// Gives each block its forecast, by following one of its wavelengths down the levels.
+pub fn add_forecasts(edit levels: [Level]) {
+  for first in 0..levels.size - lookahead {
+    for start in 0..levels[first].blocks.size {
+      peak = levels[first].blocks[start].wavelengths[1]
+      var block = start
+      for level in levels[first..first + lookahead] {
+        block = level.bridges(peak, block).next_block
+      }
+
+      rank = levels[first + lookahead].bridges(peak, block).rank
+      levels[first].blocks[start].forecast = Forecast { block, rank }
+    }
+  }
+}
+
+pub inline fn Level.forecast(self, block_index: Int) -> Forecast { @blocks[block_index].forecast }
+
+// Starts loading the blocks and lines around the place that an earlier level forecast.
+pub inline fn Level.prefetch(self, forecast: Forecast) {
+  // What lies between each pair is smaller than a cache line, so it's loaded with them.
+  for offset in [-1, 1] { @blocks.prefetch(forecast.block + offset) }
+  for offset in [-2, 2] { @catalogue.lines.prefetch(forecast.rank + offset) }
 }

@@ -25,3 +25,21 @@ test "the bridges count the own and borrowed entries below a peak" (
     }
   }
 }
+
+test "among identical catalogues, a forecast is within a block of where a peak goes" {
+  var levels = List<Level>(), sample = List<Int>()
+  for _ in 0..=lookahead {
+    (level, own_sample) = merge(Catalogue(List.filled_by(200, i => i)), sample)
+    levels.insert(0, level)
+    sample = own_sample
+  }
+
+  add_forecasts(edit levels)
+  for peak in 0..=200 {
+    var block = sample.count(w => w < peak)
+    forecast = levels[0].forecast(block)
+    for level in levels[..lookahead] { block = level.bridges(peak, block).next_block }
+    expect (forecast.block - block).abs() <= 1
+    expect (forecast.rank - peak).abs() <= 2
+  }
+}
