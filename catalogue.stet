@@ -11,11 +11,7 @@ pub type Catalogue { pub readonly lines: List<Line> }
 pub fn Catalogue.new(wavelengths: [Int]) -> Catalogue {
   require wavelengths.is_sorted()
 
-  // No wavelength is made up or lost, and each keeps its first position.
-  claim every line in result.lines { is_first_of(wavelengths, line) }
-  claim every wavelength in wavelengths {
-    any line in result.lines { line.wavelength == wavelength }
-  }
+  claim result.is_made_of(wavelengths)
 
   var lines = List<Line>()
   lines.reserve(wavelengths.size)
@@ -70,6 +66,13 @@ spec fn is_rising(lines: [Line]) -> Bool {
 
 spec fn is_rank(lines: [Line], peak: Int, rank: Int) -> Bool {
   every i, line in lines { (i < rank) == (line.wavelength < peak) }
+}
+
+// No wavelength is made up or lost, and each keeps its first position.
+pub spec fn Catalogue.is_made_of(self, wavelengths: [Int]) -> Bool {
+  (every line in @lines { is_first_of(wavelengths, line) }) and every wavelength in wavelengths {
+    any line in @lines { line.wavelength == wavelength }
+  }
 }
 
 spec fn is_first_of(wavelengths: [Int], line: Line) -> Bool {

@@ -5,6 +5,7 @@
 
 pub module
 
+import cost
 import ./catalogue { Catalogue }
 import ./level { Level, add_forecasts, lookahead, merge }
 
@@ -31,12 +32,24 @@ pub type Index {
 // its wavelengths from shortest to longest, and may be empty or have repeats.
 pub fn Index.new(catalogues: [List<Int>]) -> Index fails Unsorted {
   claim succeeds == every wavelengths in catalogues { wavelengths.is_sorted() }
+  claim if succeeds {
+    result.levels.size == catalogues.size
+      and every depth, level in result.levels { level.catalogue.is_made_of(catalogues[depth]) }
+  }
+
+  // There's at most one block for every three lines, and one more for each catalogue.
+  claim if succeeds {
+    3 * result.levels.sum(level => level.block_count() - 1) <= catalogues.sum(list => list.size)
+  }
 
   check_sorted(catalogues)
 
   var levels = List<Level>(), sample = List<Int>()
   levels.reserve(catalogues.size)
-  for wavelengths in reverse catalogues {
+  for depth, wavelengths in reverse catalogues {
+    invariant 3 * levels.sum(built => built.block_count() - 1) + sample.size
+      <= catalogues[depth..].sum(list => list.size)
+
     (level, own_sample) = merge(Catalogue(wavelengths), sample)
     levels.push(level)
     sample = own_sample
@@ -59,6 +72,16 @@ fn check_sorted(catalogues: [List<Int>]) fails Unsorted {
 // shorter wavelength, and an empty catalogue gives none.
 pub simd fn Index.nearest(self, peak: Int) -> List<Line?> {
   claim result.size == @levels.size
+  claim every depth, level in @levels {
+    if result[depth] is some(line) {
+      level.catalogue.lines.has(line)
+    } else {
+      level.catalogue.lines.is_empty()
+    }
+  }
+
+  // A binary search of any list takes fewer than 64 steps.
+  claim cost.steps() <= 64 + 16 * @levels.size
 
   var answers = List<Line?>()
   answers.reserve(@levels.size)

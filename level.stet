@@ -42,8 +42,17 @@ pub type Forecast { block: Size, rank: Size }
 // There's always a slot after the last entry, for the peaks that are beyond them all.
 pub type Level { pub readonly catalogue: Catalogue, blocks: List<Block> }
 
+pub spec fn Level.block_count(self) -> Int { @blocks.size }
+
 // Merges a catalogue with the next level's sample. Returns the level, and its own sample.
 pub fn merge(take catalogue: Catalogue, next_sample: [Int]) -> (Level, List<Int>) {
+  claim result.0.catalogue.lines == (old catalogue).lines
+
+  // Each level passes on a quarter of its entries, so all the samples together hold at most a third
+  // as many as there are lines.
+  claim result.1.size == ((old catalogue).lines.size + next_sample.size) / 4
+  claim result.0.blocks.size == result.1.size + 1
+
   lines = catalogue.lines[..]
   entry_count = lines.size + next_sample.size
   var blocks = List<Block>(), sample = List<Int>()
@@ -86,6 +95,9 @@ pub inline fn Level.bridges(self, peak: Int, block_index: Int) -> Bridges {
 
 // Gives each block its forecast, by following one of its wavelengths down the levels.
 pub fn add_forecasts(edit levels: [Level]) {
+  claim levels.sum(level => level.block_count() - 1)
+    == (old levels).sum(level => level.block_count() - 1)
+
   for first in 0..levels.size - lookahead {
     for start in 0..levels[first].blocks.size {
       peak = levels[first].blocks[start].wavelengths[1]
