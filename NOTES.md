@@ -16,3 +16,7 @@
 5. A query costs one binary search, and then a small, constant amount of work per catalogue.
 6. The index's memory is proportional to the number of lines, plus a little for each catalogue.
 7. An unsorted catalogue is refused, and never answered wrongly.
+
+## Other rules
+- Zero and negative wavelengths are accepted, so offsets from a reference line work too.
+- An index of no catalogues is allowed, and answers every peak with an empty list.
