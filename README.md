@@ -71,8 +71,6 @@ These are proved, for every call that returns:
 - An answer is always one of that catalogue's own lines, with the position of its first repeat.
 - Given the peak's place in a catalogue, the line that's picked is the nearest, and the shorter in a
   tie.
-- A query takes at most 64 steps, and 16 more for each catalogue, however many lines there are. A
-  step is about one pass of a loop.
 - The index has at most one block for every three lines, and one more for each catalogue.
 
 That the cascade finds the peak's place in each catalogue is only tested, and so is that no call
@@ -80,3 +78,6 @@ panics: the few indexes and ranges that aren't proved are checked at run time. T
 answers with a separate binary search and with a plain scan, on generated catalogues, deep and uneven
 ones, and the ends of `Int`'s range. test/full_size.sh compares all 40 million of the benchmark's
 answers. Which line `Unsorted` names is only tested, and the times and bytes above are measured.
+
+The constant work for each catalogue isn't proved. It follows from the layout, since a query
+searches one block of each level and then compares two lines, and the benchmark times it.

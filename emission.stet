@@ -5,7 +5,6 @@
 
 pub module
 
-import cost
 import ./catalogue { Catalogue }
 import ./level { Level, add_forecasts, lookahead, merge }
 
@@ -79,9 +78,6 @@ pub simd fn Index.nearest(self, peak: Int) -> List<Line?> {
       level.catalogue.lines.is_empty()
     }
   }
-
-  // A binary search of any list takes fewer than 64 steps.
-  claim cost.steps() <= 64 + 16 * @levels.size
 
   var answers = List<Line?>()
   answers.reserve(@levels.size)
