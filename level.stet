@@ -1,122 +1,105 @@
 // One level of the cascade: a catalogue merged with a sample of the next level.
 //
-// The merged entries are stored in blocks of four, and the last entry of each full block goes into
-// the sample that the level before borrows. So if n entries of that sample are shorter than a peak,
-// the first entry that isn't shorter is in block n, and three comparisons find it.
+// A line's key is its reach: the midpoint between it and the next longer line, which is the longest
+// peak that it's nearest to. So the number of a catalogue's keys that are below a peak is the
+// position of the answer. Repeats share a key, so that count always stops at the first of them. The
+// longest line reaches every peak, and needs no key.
+//
+// The merged entries are cut into blocks of seven, and the last entry of each full block goes into
+// the sample that the level before borrows. So if n entries of that sample are below a peak, the
+// first entry that isn't below it is in block n, and six comparisons find it.
 
-import ./catalogue { Catalogue }
+pub const block_size = 7
 
-const block_size = 4
+// A block doesn't store its last key. That's in the sample, and no peak that gets here is above it.
+pub const key_count = block_size - 1
 
-// A query learns each block's index from the block before, so it would wait for memory at every
-// level. Instead it starts loading what it will probably need this many levels early.
-pub const lookahead = 8
+// A kind of number that keys can be stored as.
+pub trait Word {
+  // This fills the slots after the last entry. It's above every key, and no peak is above it.
+  padding() -> Self
+}
 
-// This fills the slots after the last entry. No peak is longer, so a search never passes one. A
-// real line may have this wavelength too, since padding is never recognized by its value.
-const padding = Int.max_value()
-
-// Where an entry leads. Each bridge counts the entries of one kind that come before it.
-pub data Bridges {
-  rank: Int,        // Its place among its own catalogue's lines.
-  next_block: Int,  // The block to search in the next level.
+Int is Word {
+  inline fn padding() -> Int { Int.max_value() }
 }
 
 // Every entry is either the catalogue's own or borrowed, so one count for the block and one bit for
-// each entry hold both bridges of all four.
-type Block {
-  // The last entry's wavelength is in the sample. A peak that gets here isn't longer than that.
-  wavelengths: [Int; block_size - 1] = [padding; block_size - 1],
-
-  // Bit k is set if entry k is borrowed. The bits above those count the borrowed entries in earlier
-  // blocks.
-  borrowed: u64,
-
-  // Roughly where this block's peaks will be, `lookahead` levels on. It's only used to prefetch, so
-  // a bad forecast costs time and can't change an answer.
-  forecast: Forecast = Forecast { block: 0, rank: 0 },
+// each entry hold both bridges of all seven.
+pub data Block<W> {
+  keys: [W; key_count],
+  borrowed_before: Size,  // The number of borrowed entries in earlier blocks.
+  borrowed: u32,          // Bit k is set if entry k is borrowed.
 }
 
-pub type Forecast { block: Size, rank: Size }
+// Where an entry leads. Each bridge counts the entries of one kind that come before it.
+pub data Bridges {
+  position: Int,    // Its place in its own catalogue.
+  next_block: Int,  // The block to search in the next level.
+}
 
-// There's always a slot after the last entry, for the peaks that are beyond them all.
-pub type Level { pub readonly catalogue: Catalogue, blocks: List<Block> }
+// Returns the bridges of the first entry that isn't below the peak. `number` is this block's place
+// in its level.
+pub inline fn Block.bridges<W: Ordered + Plain>(self, number: Int, peak: W) -> Bridges {
+  var below = u32(0)
+  for slot in 0..key_count { below |= u32(@keys[slot] < peak) << slot }
 
-pub spec fn Level.block_count(self) -> Int { @blocks.size }
+  next_block = @borrowed_before + (@borrowed & below).count_ones()
+  Bridges { position: number * block_size + below.count_ones() - next_block, next_block }
+}
 
-// Merges a catalogue with the next level's sample. Returns the level, and its own sample.
-pub fn merge(take catalogue: Catalogue, next_sample: [Int]) -> (Level, List<Int>) {
-  claim result.0.catalogue.lines == (old catalogue).lines
+// Returns the keys of a sorted catalogue's lines.
+pub inline fn keys_of<W: Word + Plain>(wavelengths: [Int], midpoint: fn(Int, Int) -> W) -> List<W> {
+  longest = wavelengths.last() else return []
+  count = wavelengths.partition_point(wavelength => wavelength < longest)
+  var keys = List.filled(count, W.padding()), key = W.padding()
+  for i in reverse 0..count {
+    if wavelengths[i] != wavelengths[i + 1] { key = midpoint(wavelengths[i], wavelengths[i + 1]) }
+    keys[i] = key
+  }
 
-  // Each level passes on a quarter of its entries, so all the samples together hold at most a third
+  keys
+}
+
+// Merges a catalogue's keys with the next level's sample. It passes each block to `add`, with its
+// number, and returns this level's own sample. There's always a slot after the last entry, for the
+// peaks that are above them all.
+pub inline fn merge<W: Word + Plain + Ordered>(
+  own: [W],
+  next_sample: [W],
+  add: fn(Int, Block<W>),
+) -> List<W> {
+  // Each level passes on a seventh of its entries, so all the samples together hold at most a sixth
   // as many as there are lines.
-  claim result.1.size == ((old catalogue).lines.size + next_sample.size) / 4
-  claim result.0.blocks.size == result.1.size + 1
+  tested claim result.size == (own.size + next_sample.size) / 7
 
-  lines = catalogue.lines[..]
-  entry_count = lines.size + next_sample.size
-  var blocks = List<Block>(), sample = List<Int>()
-  blocks.reserve(entry_count / block_size + 1)
-  sample.reserve(entry_count / block_size)
-
-  var block = Block { borrowed: 0 }, borrowed_count = 0
-  for entry in 0..entry_count {
-    own_count = entry - borrowed_count
-    is_borrowed = own_count == lines.size
-      or (next_sample.get(borrowed_count) is some(next) and next < lines[own_count].wavelength)
-    wavelength = if is_borrowed { next_sample[borrowed_count] } else { lines[own_count].wavelength }
-    borrowed_count += Int(is_borrowed)
-
-    slot = entry % block_size
-    block.borrowed |= u64(is_borrowed) << slot
-    if slot < block_size - 1 {
-      block.wavelengths[slot] = wavelength
-    } else {
-      sample.push(wavelength)
-      blocks.push(block)
-      block = Block { borrowed: u64(borrowed_count) << block_size }
+  full_count = (own.size + next_sample.size) / block_size
+  var sample = List<W>(), own_count = 0, borrowed_count = 0
+  sample.reserve(full_count)
+  for number in 0..=full_count {
+    var block = Block {
+      keys: [W.padding(); key_count],
+      borrowed_before: borrowed_count,
+      borrowed: 0,
     }
-  }
 
-  blocks.push(block)
-  (Level { catalogue, blocks }, sample)
-}
-
-// Returns the bridges of the first entry that isn't shorter than the peak, given its block.
-pub inline fn Level.bridges(self, peak: Int, block_index: Int) -> Bridges {
-  block = @blocks[block_index]
-  var slot = 0
-  for wavelength in block.wavelengths { slot += Int(wavelength < peak) }
-
-  earlier_slots = (u64(1) << slot) - 1
-  borrowed_count = Int(block.borrowed >> block_size) + (block.borrowed & earlier_slots).count_ones()
-  Bridges { rank: block_index * block_size + slot - borrowed_count, next_block: borrowed_count }
-}
-
-// Gives each block its forecast, by following one of its wavelengths down the levels.
-pub fn add_forecasts(edit levels: [Level]) {
-  claim levels.sum(level => level.block_count() - 1)
-    == (old levels).sum(level => level.block_count() - 1)
-
-  for first in 0..levels.size - lookahead {
-    for start in 0..levels[first].blocks.size {
-      peak = levels[first].blocks[start].wavelengths[1]
-      var block = start
-      for level in levels[first..first + lookahead] {
-        block = level.bridges(peak, block).next_block
+    for slot in 0..block_size {
+      own_key = own.get(own_count) else W.padding()
+      borrowed_key = next_sample.get(borrowed_count) else W.padding()
+      is_borrowed = borrowed_key < own_key
+      key = min(own_key, borrowed_key)
+      borrowed_count += Int(is_borrowed)
+      own_count += Int(not is_borrowed)
+      if slot < key_count {
+        block.keys[slot] = key
+        block.borrowed |= u32(is_borrowed) << slot
+      } else if number < full_count {
+        sample.push(key)
       }
-
-      rank = levels[first + lookahead].bridges(peak, block).rank
-      levels[first].blocks[start].forecast = Forecast { block, rank }
     }
+
+    add(number, block)
   }
-}
 
-pub inline fn Level.forecast(self, block_index: Int) -> Forecast { @blocks[block_index].forecast }
-
-// Starts loading the blocks and lines around the place that an earlier level forecast.
-pub inline fn Level.prefetch(self, forecast: Forecast) {
-  // What lies between each pair is smaller than a cache line, so it's loaded with them.
-  for offset in [-1, 1] { @blocks.prefetch(forecast.block + offset) }
-  for offset in [-2, 2] { @catalogue.lines.prefetch(forecast.rank + offset) }
+  sample
 }
