@@ -1,32 +1,55 @@
-// The levels of all the catalogues, chained together in the caller's order.
+// The levels of all the catalogues, chained together in the caller's order, under one top list.
 
 import ./level { Block, Word, block_size, keys_of, merge }
+import ./top { Top, max_stretches }
 
 // `W` is the type of its keys, and `B` is the form that its blocks are stored in.
 pub type Cascade<W, B> {
+  pub readonly top: Top<W>,
   pub readonly blocks: List<B>,
-  pub readonly first_blocks: List<Int>,  // Where each level starts in `blocks`.
-  pub readonly top_sample: List<W>,      // The first level's sample, which gets the binary search.
-}
+
+  // The stretches have the same length, and the last is filled up with empty levels.
+  pub readonly stretch_count: Size,
+
+  // For each step along the stretches, where each one's level starts in `blocks`.
+  pub readonly level_starts: List<[W; max_stretches]>,
+} where stretch_count <= max_stretches
 
 // `midpoint` gives the key between two neighbouring lines. `store` is given a catalogue, and one of
 // its blocks with its number.
-pub inline fn Cascade.new<W: Word + Plain + Ordered, B: Plain>(
+pub inline fn Cascade.new<W: Word, B: Plain>(
   catalogues: [List<Int>],
   midpoint: fn(Int, Int) -> W,
   store: fn([Int], Int, Block<W>) -> B,
 ) -> Cascade<W, B> {
   // There's at most one block for every six lines, and one more for each level.
-  tested claim 6 * (result.blocks.size - catalogues.size) <= catalogues.sum(list => list.size)
+  tested claim 6 * (result.blocks.size - result.level_count()) <= catalogues.sum(list => list.size)
 
-  var blocks = List<B>(), first_blocks = List.filled(catalogues.size, 0), sample = List<W>()
-  blocks.reserve_exact(catalogues.sum(list => list.size) / (block_size - 1) + catalogues.size)
-  for depth, wavelengths in reverse catalogues {
-    first_blocks[depth] = blocks.size
-    sample = merge(keys_of(wavelengths, midpoint), sample, (number, block) => {
-      blocks.push(store(wavelengths, number, block))
-    })
+  length = max(catalogues.size.ceil_div(max_stretches), 1)
+  stretch_count = catalogues.size.ceil_div(length)
+  level_count = stretch_count * length
+
+  var blocks = List<B>(), level_starts = List.filled(length, [W.of_int(0); max_stretches])
+  var sample = List<W>(), top_samples = List.filled(stretch_count, List<W>())
+  blocks.reserve_exact(catalogues.sum(list => list.size) / (block_size - 1) + level_count)
+  for stretch in reverse 0..stretch_count {
+    for step in reverse 0..length {
+      depth = stretch * length + step
+      wavelengths = if depth < catalogues.size { catalogues[depth][..] } else { no_lines }
+      level_starts[step][stretch] = W.of_int(blocks.size)
+      sample = merge(keys_of(wavelengths, midpoint), sample, (number, block) => {
+        blocks.push(store(wavelengths, number, block))
+      })
+    }
+
+    top_samples[stretch] = sample
   }
 
-  Cascade { blocks, first_blocks, top_sample: sample }
+  Cascade { top: Top<W>.new(top_samples), blocks, stretch_count, level_starts }
 }
+
+const no_lines: [Int] = []
+
+pub inline fn Cascade.stretch_length(self) -> Size { @level_starts.size }
+
+pub inline fn Cascade.level_count(self) -> Int { @stretch_count * @stretch_length() }

@@ -102,3 +102,14 @@ test "a deep cascade of uneven catalogues is right for every peak" {
     expect index.nearest(peak) == catalogues.map(wavelengths => search(wavelengths, peak))
   }
 }
+
+// Up to 64 catalogues, each is a stretch of its own. These counts fill the stretches unevenly.
+test "any number of catalogues is right, however it's cut into stretches" {
+  count = each(1, 15, 16, 17, 63, 64, 65, 97, 128, 129, 200)
+  var rng = random.new(count)
+  catalogues = List.filled_by(count, _ => uneven_catalogue(edit rng))
+  index = Index(catalogues)
+  for peak in -1..=512 by 9 {
+    expect index.nearest(peak) == catalogues.map(wavelengths => search(wavelengths, peak))
+  }
+}

@@ -15,13 +15,17 @@ pub const block_size = 7
 pub const key_count = block_size - 1
 
 // A kind of number that keys can be stored as.
-pub trait Word {
+pub trait Word: Addable + Ordered {
   // This fills the slots after the last entry. It's above every key, and no peak is above it.
   padding() -> Self
+  of_int(n: Int) -> Self
+  int(self) -> Int
 }
 
 Int is Word {
   inline fn padding() -> Int { Int.max_value() }
+  inline fn of_int(n: Int) -> Int { n }
+  inline fn int(self) -> Int { self }
 }
 
 // Every entry is either the catalogue's own or borrowed, so one count for the block and one bit for
@@ -40,7 +44,7 @@ pub data Bridges {
 
 // Returns the bridges of the first entry that isn't below the peak. `number` is this block's place
 // in its level.
-pub inline fn Block.bridges<W: Ordered + Plain>(self, number: Int, peak: W) -> Bridges {
+pub inline fn Block.bridges<W: Word>(self, number: Int, peak: W) -> Bridges {
   var below = u32(0)
   for slot in 0..key_count { below |= u32(@keys[slot] < peak) << slot }
 
@@ -49,7 +53,7 @@ pub inline fn Block.bridges<W: Ordered + Plain>(self, number: Int, peak: W) -> B
 }
 
 // Returns the keys of a sorted catalogue's lines.
-pub inline fn keys_of<W: Word + Plain>(wavelengths: [Int], midpoint: fn(Int, Int) -> W) -> List<W> {
+pub inline fn keys_of<W: Word>(wavelengths: [Int], midpoint: fn(Int, Int) -> W) -> List<W> {
   longest = wavelengths.last() else return []
   count = wavelengths.partition_point(wavelength => wavelength < longest)
   var keys = List.filled(count, W.padding()), key = W.padding()
@@ -64,11 +68,7 @@ pub inline fn keys_of<W: Word + Plain>(wavelengths: [Int], midpoint: fn(Int, Int
 // Merges a catalogue's keys with the next level's sample. It passes each block to `add`, with its
 // number, and returns this level's own sample. There's always a slot after the last entry, for the
 // peaks that are above them all.
-pub inline fn merge<W: Word + Plain + Ordered>(
-  own: [W],
-  next_sample: [W],
-  add: fn(Int, Block<W>),
-) -> List<W> {
+pub inline fn merge<W: Word>(own: [W], next_sample: [W], add: fn(Int, Block<W>)) -> List<W> {
   // Each level passes on a seventh of its entries, so all the samples together hold at most a sixth
   // as many as there are lines.
   tested claim result.size == (own.size + next_sample.size) / 7

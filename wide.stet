@@ -4,6 +4,7 @@
 import ./cascade { Cascade }
 import ./level { Block }
 import ./line { Line }
+import ./top { max_stretches }
 
 pub type Wide { cascade: Cascade<Int, Block<Int>>, catalogues: List<List<Int>> }
 
@@ -27,17 +28,28 @@ spec fn is_as_near(wavelength: Int, other: Int, peak: Int) -> Bool {
 
 pub simd fn Wide.nearest(self, peak: Int) -> List<Line?> {
   var answers = List<Line?>.filled(@catalogues.size, none)
-  var number = @cascade.top_sample.partition_point(key => key < peak)
-  for depth, wavelengths in @catalogues {
-    bridges = @cascade.blocks[@cascade.first_blocks[depth] + number].bridges(number, peak)
-    if not wavelengths.is_empty() {
-      answers[depth] = Line {
-        wavelength: wavelengths[bridges.position],
-        position: bridges.position,
-      }
+  var numbers = @cascade.top.bridges(peak)
+  var positions = [0; max_stretches]
+  length = @cascade.stretch_length()
+  for step, starts in @cascade.level_starts {
+    // Each loop is short, so that many of its loads from memory are under way at once.
+    for stretch in 0..@cascade.stretch_count {
+      @cascade.blocks.prefetch(starts[stretch] + numbers[stretch])
     }
 
-    number = bridges.next_block
+    for stretch in 0..@cascade.stretch_count {
+      bridges = @cascade.blocks[starts[stretch] + numbers[stretch]].bridges(numbers[stretch], peak)
+      numbers[stretch] = bridges.next_block
+      positions[stretch] = bridges.position
+    }
+
+    for stretch in 0..@cascade.stretch_count {
+      depth = stretch * length + step
+      if @catalogues.get(depth) is some(wavelengths) and not wavelengths.is_empty() {
+        position = positions[stretch]
+        answers[depth] = Line { wavelength: wavelengths[position], position }
+      }
+    }
   }
 
   answers
