@@ -5,6 +5,7 @@
 
 pub module
 
+import ./compact { Compact }
 import ./line
 import ./wide { Wide }
 
@@ -22,7 +23,10 @@ Unsorted is Shown {
 }
 
 // A fixed index over some catalogues. It keeps its own copy of their lines.
-pub type Index { wide: Wide }
+pub type Index { layout: Layout }
+
+// Both layouts give the same answers. The compact one is faster and smaller, where it fits.
+type Layout = compact(Compact) | wide(Wide)
 
 // Builds an index in time proportional to the number of lines and catalogues. Each catalogue lists
 // its wavelengths from shortest to longest, and may be empty or have repeats.
@@ -30,7 +34,8 @@ pub fn Index.new(catalogues: [List<Int>]) -> Index fails Unsorted {
   tested claim succeeds == every wavelengths in catalogues { wavelengths.is_sorted() }
 
   check_sorted(catalogues)
-  Index { wide: Wide(catalogues) }
+  if Compact.new(catalogues) is some(compact) { return Index { layout: :compact(compact) } }
+  Index { layout: :wide(Wide(catalogues)) }
 }
 
 fn check_sorted(catalogues: [List<Int>]) fails Unsorted {
@@ -43,4 +48,9 @@ fn check_sorted(catalogues: [List<Int>]) fails Unsorted {
 
 // Returns the line nearest the peak in each catalogue, in the catalogues' order. A tie goes to the
 // shorter wavelength, and an empty catalogue gives none.
-pub fn Index.nearest(self, peak: Int) -> List<Line?> { @wide.nearest(peak) }
+pub fn Index.nearest(self, peak: Int) -> List<Line?> {
+  match @layout {
+    :compact(compact) => compact.nearest(peak)
+    :wide(wide) => wide.nearest(peak)
+  }
+}

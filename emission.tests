@@ -85,20 +85,25 @@ test "the ends of Int's range are ordinary wavelengths" {
   }
 }
 
+// Wavelengths in the first unit get the compact layout, and those in the second get the wide one.
+const units = [1, 1 << 40]
+
 // Generated lists are too short for an entry to be borrowed through several levels. These range
 // from empty to long, and from all repeats to spread out.
-fn uneven_catalogue(edit rng: random.Rng) -> List<Int> {
+fn uneven_catalogue(unit: Int, edit rng: random.Rng) -> List<Int> {
   size = rng.below(1 << rng.below(11))
   width = 1 << rng.below(10)
   start = rng.between(0, 512 - width)
-  List.filled_by(size, _ => start + rng.below(width)).sorted()
+  List.filled_by(size, _ => unit * (start + rng.below(width))).sorted()
 }
 
-test "a deep cascade of uneven catalogues is right for every peak" {
+test "a cascade of uneven catalogues is right for every peak" {
+  unit = each(units)
   var rng = random.new(each(0..20))
-  catalogues = List.filled_by(40, _ => uneven_catalogue(edit rng))
+  catalogues = List.filled_by(40, _ => uneven_catalogue(unit, edit rng))
   index = Index(catalogues)
-  for peak in -1..=512 {
+  for step in -1..=512 {
+    peak = unit * step
     expect index.nearest(peak) == catalogues.map(wavelengths => search(wavelengths, peak))
   }
 }
@@ -106,10 +111,12 @@ test "a deep cascade of uneven catalogues is right for every peak" {
 // Up to 64 catalogues, each is a stretch of its own. These counts fill the stretches unevenly.
 test "any number of catalogues is right, however it's cut into stretches" {
   count = each(1, 15, 16, 17, 63, 64, 65, 97, 128, 129, 200)
+  unit = each(units)
   var rng = random.new(count)
-  catalogues = List.filled_by(count, _ => uneven_catalogue(edit rng))
+  catalogues = List.filled_by(count, _ => uneven_catalogue(unit, edit rng))
   index = Index(catalogues)
-  for peak in -1..=512 by 9 {
+  for step in -1..=512 by 9 {
+    peak = unit * step
     expect index.nearest(peak) == catalogues.map(wavelengths => search(wavelengths, peak))
   }
 }

@@ -15,17 +15,20 @@ pub const block_size = 7
 pub const key_count = block_size - 1
 
 // A kind of number that keys can be stored as.
-pub trait Word: Addable + Ordered {
+pub trait Word: Plain + Ordered {
   // This fills the slots after the last entry. It's above every key, and no peak is above it.
   padding() -> Self
-  of_int(n: Int) -> Self
   int(self) -> Int
 }
 
 Int is Word {
   inline fn padding() -> Int { Int.max_value() }
-  inline fn of_int(n: Int) -> Int { n }
   inline fn int(self) -> Int { self }
+}
+
+u32 is Word {
+  inline fn padding() -> u32 { u32.max_value() }
+  inline fn int(self) -> Int { Int(self) }
 }
 
 // Every entry is either the catalogue's own or borrowed, so one count for the block and one bit for

@@ -5,6 +5,7 @@
 // by side. The top list is the merged samples of each stretch's first level, and each of its
 // entries has a bridge into every stretch.
 
+import arrays
 import masks
 import ./level { Word }
 
@@ -13,20 +14,24 @@ pub const max_stretches = 64
 // As in a level, a count for the page and a bit for each entry hold all the bridges.
 const page_size = 32
 
-type Page<W> {
+pub type Stretch = Int where 0 <= it < max_stretches
+pub type InPage = u32 where it <= page_size
+
+type Page<W, N> {
   keys: [W; page_size],
-  earlier: [W; max_stretches],    // How many entries of earlier pages came from each stretch.
+  earlier: [N; max_stretches],    // How many entries of earlier pages came from each stretch.
   sampled: [u32; max_stretches],  // Bit k is set if entry k came from that stretch.
 }
 
-// There's always a slot after the last entry, for the peaks that are above them all.
-pub type Top<W> {
+// `W` is the type of its keys, and `N` of its counts. There's always a slot after the last entry,
+// for the peaks that are above them all.
+pub type Top<W, N> {
   last_keys: List<W>,  // The last key of each full page.
-  pages: List<Page<W>>,
+  pages: List<Page<W, N>>,
 }
 
 // Takes the sample of each stretch's first level.
-pub fn Top.new<W: Word>(samples: [List<W>]) -> Top<W> {
+pub inline fn Top.new<W: Word, N: Plain>(samples: [List<W>], count_of: fn(Int) -> N) -> Top<W, N> {
   require samples.size <= max_stretches
 
   var entries = List<(W, u8)>()
@@ -38,14 +43,15 @@ pub fn Top.new<W: Word>(samples: [List<W>]) -> Top<W> {
   entries.sort_by_int(((key, _)) => key.int())
 
   full_count = entries.size / page_size
-  var pages = List<Page<W>>(), earlier = [W.of_int(0); max_stretches]
+  var pages = List<Page<W, N>>(), counts = [0; max_stretches]
   pages.reserve_exact(full_count + 1)
   for number in 0..=full_count {
+    earlier = arrays.map(counts, count_of)
     var page = Page { keys: [W.padding(); page_size], earlier, sampled: [0; max_stretches] }
     for slot, (key, stretch) in entries.chunk_up_to(number, page_size) {
       page.keys[slot] = key
       page.sampled[Int(stretch)] |= u32(1) << slot
-      earlier[Int(stretch)] += W.of_int(1)
+      counts[Int(stretch)] += 1
     }
 
     pages.push(page)
@@ -54,14 +60,12 @@ pub fn Top.new<W: Word>(samples: [List<W>]) -> Top<W> {
   Top { last_keys: pages[..full_count].map(page => page.keys[page_size - 1]), pages }
 }
 
-// Returns the number of the block to search in each stretch's first level.
-pub inline fn Top.bridges<W: Word>(self, peak: W) -> [W; max_stretches] {
+// Visits each stretch with two counts. Their sum is the number of the block to search in its first
+// level.
+pub inline fn Top.each_bridge<W: Word, N: Plain>(self, peak: W, visit: fn(Stretch, N, InPage)) {
   page = @pages[@last_keys.partition_point(key => key < peak)]
   below = masks.bitmask_x32(slot => page.keys[slot] < peak)
-  var numbers = copy page.earlier
   for stretch in 0..max_stretches {
-    numbers[stretch] += W.of_int((page.sampled[stretch] & below).count_ones())
+    visit(stretch, page.earlier[stretch], u32((page.sampled[stretch] & below).count_ones()))
   }
-
-  numbers
 }

@@ -6,11 +6,12 @@ import ./level { Block }
 import ./line { Line }
 import ./top { max_stretches }
 
-pub type Wide { cascade: Cascade<Int, Block<Int>>, catalogues: List<List<Int>> }
+pub type Wide { cascade: Cascade<Int, Int, Block<Int>>, catalogues: List<List<Int>> }
 
 // The catalogues have to be sorted.
 pub fn Wide.new(catalogues: [List<Int>]) -> Wide {
-  cascade = Cascade<Int, Block<Int>>.new(catalogues, midpoint, (_, _, block) => block)
+  cascade =
+    Cascade<Int, Int, Block<Int>>.new(catalogues, midpoint, count => count, (_, _, block) => block)
   Wide { cascade, catalogues: copy catalogues }
 }
 
@@ -28,8 +29,11 @@ spec fn is_as_near(wavelength: Int, other: Int, peak: Int) -> Bool {
 
 pub simd fn Wide.nearest(self, peak: Int) -> List<Line?> {
   var answers = List<Line?>.filled(@catalogues.size, none)
-  var numbers = @cascade.top.bridges(peak)
-  var positions = [0; max_stretches]
+  var numbers = [0; max_stretches], positions = [0; max_stretches]
+  @cascade.top.each_bridge(peak, (stretch, earlier, in_page) => {
+    numbers[stretch] = earlier + in_page
+  })
+
   length = @cascade.stretch_length()
   for step, starts in @cascade.level_starts {
     // Each loop is short, so that many of its loads from memory are under way at once.

@@ -8,17 +8,20 @@ const catalogue_count = 500
 const line_count = 1_000_000
 const peak_count = 20_000
 const spectrum_width = 1_000_000_000
+const fine_unit = 1000
 
 type Shape =
   | even      // Every catalogue covers the whole spectrum.
   | banded    // Each catalogue has a band of its own, so most peaks are beyond its ends.
   | repeated  // There are only a thousand distinct wavelengths.
   | lopsided  // The last catalogue has all the lines.
+  | wide      // Like even, in a unit too fine for the compact layout.
 
 fn made_up_catalogue(shape: Shape, number: Int, edit rng: random.Rng) -> List<Int> {
   share = line_count / catalogue_count
   band = spectrum_width / catalogue_count
   var wavelengths = match shape {
+    :wide => List.filled_by(share, _ => rng.below(spectrum_width * fine_unit))
     :even => List.filled_by(share, _ => rng.below(spectrum_width))
     :banded => List.filled_by(share, _ => number * band + rng.below(band))
     :repeated => List.filled_by(share, _ => rng.below(1000) * (spectrum_width / 1000))
@@ -59,8 +62,9 @@ data Mismatch { shape: Shape, peak: Int }
 fn measure(shape: Shape) {
   var rng = random.new(1)
   catalogues = List.filled_by(catalogue_count, number => made_up_catalogue(shape, number, edit rng))
-  margin = spectrum_width / 100
-  peaks = List.filled_by(peak_count, _ => rng.between(-margin, spectrum_width + margin))
+  width = if shape is :wide { spectrum_width * fine_unit } else { spectrum_width }
+  margin = width / 100
+  peaks = List.filled_by(peak_count, _ => rng.between(-margin, width + margin))
 
   start = Clock.monotonic()
   index = Index.new(catalogues)

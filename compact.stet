@@ -1,0 +1,208 @@
+// An index for wavelengths that lie close enough together for 32-bit keys. A block is then half a
+// cache line and holds its own answers, and a query searches 16 levels at once with vectors.
+//
+// A wavelength is stored as its offset from the shortest of all. A key is the sum of two offsets,
+// which is twice their midpoint, so taking one line from its key gives the next.
+
+import ./cascade { Cascade }
+import ./level { Block, block_size, key_count }
+import ./line { Line }
+import ./top { max_stretches }
+
+// The number of levels that are searched at once.
+const lane_count = 16
+
+// A packed block's last word has a bit for each borrowed entry, then a bit for each entry that
+// leads to a longer line, and then the count of borrowed entries in earlier blocks.
+const count_shift = 2 * key_count
+const count_limit = 1 << (32 - count_shift)
+
+// The words are the keys, the offset of the line that the block starts at, and the bridges. They're
+// one array so that a row of blocks turns into vectors. The rules show that no subtraction in
+// `offset` can overflow, which spares it six guards.
+type PackedBlock { words: [u32; 8] }
+  where words[0] <= words[1] <= words[2] <= words[3] <= words[4] <= words[5]
+    and every slot in 0..key_count { not leads_on(words[7], slot) or words[6] <= words[slot] }
+
+// Whether an entry is the catalogue's own, and the last of its repeats.
+inline fn leads_on(bridges: u32, slot: Int) -> Bool {
+  require 0 <= slot < key_count
+
+  (bridges & (u32(1) << (key_count + slot))) != 0
+}
+
+// A count of blocks. Its range leaves room for a query's sums.
+const block_limit = 1 << 27
+type Count = u32 where it < block_limit
+
+// Any offset can be added to this.
+type Origin = Int where it <= Int.max_value() - Int(u32.max_value())
+
+pub type Compact {
+  cascade: Cascade<u32, Count, PackedBlock>,
+  shortest: Origin,
+  longest: Int,
+  catalogue_count: Size,
+  empty_catalogues: List<Size>,
+}
+
+// Returns none if the catalogues don't fit in 32-bit words. They have to be sorted.
+pub fn Compact.new(catalogues: [List<Int>]) -> Compact? {
+  shortest = try Origin.of(catalogues.filter_map(list => list.first()).min() else 0)
+  longest = catalogues.filter_map(list => list.last()).max() else 0
+  if i128(longest) - shortest > u32.max_value() / 2 or not has_small_counts(catalogues) {
+    return none
+  }
+
+  cascade = Cascade<u32, Count, PackedBlock>.new(
+    catalogues,
+    (shorter, longer) => u32((shorter - shortest) + (longer - shortest)),
+    count => u32(count),
+    (wavelengths, number, block) => pack(block, number, wavelengths, shortest),
+  )
+
+  var empty_catalogues = List<Size>()
+  for depth, wavelengths in catalogues {
+    if wavelengths.is_empty() { empty_catalogues.push(depth) }
+  }
+
+  Compact { cascade, shortest, longest, catalogue_count: catalogues.size, empty_catalogues }
+}
+
+// No sample is over a sixth as long as the longest catalogue, and that bounds a block's count.
+// There are fewer blocks than lines and levels together, and that bounds their indexes.
+fn has_small_counts(catalogues: [List<Int>]) -> Bool {
+  catalogues.all(list => list.size < (block_size - 1) * count_limit)
+    and catalogues.sum(list => list.size + 1) + max_stretches < block_limit
+}
+
+inline fn pack(block: Block<u32>, number: Int, wavelengths: [Int], shortest: Int) -> PackedBlock {
+  var words = [u32(0); 8]
+  for slot in 0..key_count { words[slot] = block.keys[slot] }
+
+  var position = number * block_size - block.borrowed_before
+  if not wavelengths.is_empty() { words[6] = u32(wavelengths[position] - shortest) }
+
+  words[7] = (u32(block.borrowed_before) << count_shift) | block.borrowed
+  for slot in 0..key_count {
+    if ((block.borrowed >> slot) & 1) == 0 and position + 1 < wavelengths.size {
+      words[7] |= u32(wavelengths[position] != wavelengths[position + 1]) << (key_count + slot)
+      position += 1
+    }
+  }
+
+  PackedBlock { words }
+}
+
+// Returns the slot of the first entry that isn't below the key.
+inline fn PackedBlock.slot(self, key: u32) -> u32 {
+  var slot = u32(0)
+  for k in 0..key_count {
+    slot += if @words[k] < key { 1 } else { 0 }
+  }
+
+  slot
+}
+
+inline fn PackedBlock.next_block(self, slot: u32) -> Count {
+  require slot <= key_count
+
+  earlier_slots = (u32(1) << slot) - 1
+  (@words[7] >> count_shift) + u32((@words[7] & earlier_slots).count_ones())
+}
+
+// Returns the offset of the nearest line. The steps are written out so that their guards are
+// proved.
+inline fn PackedBlock.offset(self, key: u32) -> u32 {
+  halfway = @pass(2, key, @pass(1, key, @pass(0, key, @words[6])))
+  @pass(5, key, @pass(4, key, @pass(3, key, halfway)))
+}
+
+// Moves on to the next line, if this entry leads to one and is below the key.
+inline fn PackedBlock.pass(self, slot: Int, key: u32, offset: u32) -> u32 {
+  require 0 <= slot < key_count
+
+  if (@words[slot] < key) & leads_on(@words[7], slot) { @words[slot] - offset } else { offset }
+}
+
+type Number = u32 where it < 2 * block_limit
+
+// A query's progress along each stretch.
+type Walk {
+  numbers: [Number; max_stretches] = [0; max_stretches],  // The next block's number in its level,
+  places: [u32; max_stretches] = [0; max_stretches],  // and its index among all the blocks.
+  offsets: [u32; max_stretches] = [0; max_stretches],  // The answer from the last level searched.
+  positions: [i32; max_stretches] = [0; max_stretches],
+}
+
+// Searches a block in each of 16 stretches, and follows its bridges. The three loops have to stay
+// apart, or the compiler doesn't vectorize them.
+inline fn Walk.advance(
+  edit self,
+  first: Int,
+  blocks: [PackedBlock],
+  key: u32,
+  next_starts: [Count; max_stretches],
+) {
+  require 0 <= first <= max_stretches - lane_count
+
+  var row = [PackedBlock { words: [0; 8] }; lane_count]
+  for lane in 0..lane_count { row[lane] = blocks[Int(@places[first + lane])] }
+
+  var slots: [Count; lane_count] = [0; lane_count], next: [Count; lane_count] = [0; lane_count]
+  var offsets = [u32(0); lane_count]
+  for lane in 0..lane_count {
+    block = row[lane]
+    slot = block.slot(key)
+    slots[lane] = slot
+    next[lane] = block.next_block(slot)
+    offsets[lane] = block.offset(key)
+  }
+
+  for lane in 0..lane_count {
+    stretch = first + lane
+    @positions[stretch] = i32(@numbers[stretch] * block_size + slots[lane]) - i32(next[lane])
+    @offsets[stretch] = offsets[lane]
+    @numbers[stretch] = next[lane]
+    @places[stretch] = next_starts[stretch] + next[lane]
+  }
+}
+
+pub simd fn Compact.nearest(self, peak: Int) -> List<Line?> {
+  // A peak beyond all the lines has the same answers as one at the last of them.
+  key = u32(2 * (peak.clamp(@shortest, @longest) - @shortest))
+  blocks = @cascade.blocks[..]
+  length = @cascade.stretch_length()
+  stretch_count = @cascade.stretch_count
+  shortest = @shortest
+
+  // A lane with no stretch stays at block 0, which is in the last level and borrows nothing.
+  var walk = Walk {}
+  first_starts = @cascade.level_starts[0]
+  @cascade.top.each_bridge(key, (stretch, earlier, in_page) => {
+    walk.numbers[stretch] = earlier + in_page
+    walk.places[stretch] = first_starts[stretch] + earlier + in_page
+  })
+
+  var answers = List<Line?>.filled(@cascade.level_count(), none)
+  for step in 0..length {
+    // There's nothing after the last step, so any starts will do for it.
+    next_starts = @cascade.level_starts[min(step + 1, length - 1)]
+    for group in 0..max_stretches / lane_count {
+      if group * lane_count >= stretch_count { break }
+      walk.advance(group * lane_count, blocks, key, next_starts)
+    }
+
+    for stretch in 0..stretch_count {
+      blocks.prefetch(Int(walk.places[stretch]))
+      answers[stretch * length + step] = Line {
+        wavelength: shortest + Int(walk.offsets[stretch]),
+        position: Int(walk.positions[stretch]),
+      }
+    }
+  }
+
+  answers.truncate(@catalogue_count)
+  for depth in @empty_catalogues { answers[depth] = none }
+  answers
+}
