@@ -5,7 +5,7 @@
 // which is twice their midpoint, so taking one line from its key gives the next.
 
 import ./cascade { Cascade }
-import ./level { Block, block_size, key_count }
+import ./level { Block, block_size, key_count, stored_slots }
 import ./line { Line }
 import ./top { max_stretches }
 
@@ -19,10 +19,12 @@ const count_limit = 1 << (32 - count_shift)
 
 // The words are the keys, the offset of the line that the block starts at, and the bridges. They're
 // one array so that a row of blocks turns into vectors. The rules show that no subtraction in
-// `offset` can overflow, which spares it six guards.
+// `offset` can overflow, which spares it six guards. They're checked as each block is built, and
+// the test against the first key is a quick way to pass the second rule.
 type PackedBlock { words: [u32; 8] }
   where words[0] <= words[1] <= words[2] <= words[3] <= words[4] <= words[5]
-    and every slot in 0..key_count { not leads_on(words[7], slot) or words[6] <= words[slot] }
+    and (words[6] <= words[0]
+      or every slot in 0..key_count { not leads_on(words[7], slot) or words[6] <= words[slot] })
 
 // Whether an entry is the catalogue's own, and the last of its repeats.
 inline fn leads_on(bridges: u32, slot: Int) -> Bool {
@@ -77,21 +79,36 @@ fn has_small_counts(catalogues: [List<Int>]) -> Bool {
 }
 
 inline fn pack(block: Block<u32>, number: Int, wavelengths: [Int], shortest: Int) -> PackedBlock {
-  var words = [u32(0); 8]
-  for slot in 0..key_count { words[slot] = block.keys[slot] }
+  lines = wavelengths[number * block_size - block.borrowed_before..]
+  first = if lines.is_empty() { u32(0) } else { u32(lines[0] - shortest) }
+  bridges = (u32(block.borrowed_before) << count_shift)
+    | (leading_slots(lines, block.borrowed) << key_count)
+    | block.borrowed
+  keys = block.keys
+  PackedBlock { words: [keys[0], keys[1], keys[2], keys[3], keys[4], keys[5], first, bridges] }
+}
 
-  var position = number * block_size - block.borrowed_before
-  if not wavelengths.is_empty() { words[6] = u32(wavelengths[position] - shortest) }
+// Returns a bit for each entry that leads to a longer line, given the lines from the block's first.
+inline fn leading_slots(lines: [Int], borrowed: u32) -> u32 {
+  if lines.size >= block_size and has_no_repeats(lines[..block_size]) {
+    return ~borrowed & stored_slots
+  }
 
-  words[7] = (u32(block.borrowed_before) << count_shift) | block.borrowed
+  var leading = u32(0), position = 0
   for slot in 0..key_count {
-    if ((block.borrowed >> slot) & 1) == 0 and position + 1 < wavelengths.size {
-      words[7] |= u32(wavelengths[position] != wavelengths[position + 1]) << (key_count + slot)
+    if ((borrowed >> slot) & 1) == 0 and position + 1 < lines.size {
+      leading |= u32(lines[position] != lines[position + 1]) << slot
       position += 1
     }
   }
 
-  PackedBlock { words }
+  leading
+}
+
+inline fn has_no_repeats(run: [Int]) -> Bool {
+  require run.size == block_size
+
+  run[0] < run[1] < run[2] < run[3] < run[4] < run[5] < run[6]
 }
 
 // Returns the slot of the first entry that isn't below the key.

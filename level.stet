@@ -39,6 +39,18 @@ pub data Block<W> {
   borrowed: u32,          // Bit k is set if entry k is borrowed.
 }
 
+// A bit for each entry whose key is stored.
+pub const stored_slots = (u32(1) << key_count) - 1
+
+// Takes the keys and bits of all seven entries. The keys are named one by one, which keeps them in
+// registers.
+inline fn Block.of<W: Word>(keys: [W], borrowed_before: Size, borrowed: u32) -> Block<W> {
+  require keys.size == block_size
+
+  stored = [keys[0], keys[1], keys[2], keys[3], keys[4], keys[5]]
+  Block { keys: stored, borrowed_before, borrowed: borrowed & stored_slots }
+}
+
 // Where an entry leads. Each bridge counts the entries of one kind that come before it.
 pub data Bridges {
   position: Int,    // Its place in its own catalogue.
@@ -80,28 +92,31 @@ pub inline fn merge<W: Word>(own: [W], next_sample: [W], add: fn(Int, Block<W>))
   var sample = List<W>(), own_count = 0, borrowed_count = 0
   sample.reserve(full_count)
   for number in 0..=full_count {
-    var block = Block {
-      keys: [W.padding(); key_count],
-      borrowed_before: borrowed_count,
-      borrowed: 0,
+    borrowed_before = borrowed_count
+
+    // In a long catalogue, most blocks borrow nothing.
+    next_borrowed = next_sample.get(borrowed_count) else W.padding()
+    if own.slice(own_count, own_count + block_size) is some(run)
+        and run[key_count] <= next_borrowed {
+      add(number, Block.of(run, borrowed_before, 0))
+      sample.push(run[key_count])
+      own_count += block_size
+      continue
     }
 
+    var keys = [W.padding(); block_size], borrowed = u32(0)
     for slot in 0..block_size {
       own_key = own.get(own_count) else W.padding()
       borrowed_key = next_sample.get(borrowed_count) else W.padding()
       is_borrowed = borrowed_key < own_key
-      key = min(own_key, borrowed_key)
+      keys[slot] = min(own_key, borrowed_key)
+      borrowed |= u32(is_borrowed) << slot
       borrowed_count += Int(is_borrowed)
       own_count += Int(not is_borrowed)
-      if slot < key_count {
-        block.keys[slot] = key
-        block.borrowed |= u32(is_borrowed) << slot
-      } else if number < full_count {
-        sample.push(key)
-      }
     }
 
-    add(number, block)
+    if number < full_count { sample.push(keys[key_count]) }
+    add(number, Block.of(keys, borrowed_before, borrowed))
   }
 
   sample

@@ -5,7 +5,6 @@
 // by side. The top list is the merged samples of each stretch's first level, and each of its
 // entries has a bridge into every stretch.
 
-import arrays
 import masks
 import ./level { Word }
 
@@ -43,15 +42,17 @@ pub inline fn Top.new<W: Word, N: Plain>(samples: [List<W>], count_of: fn(Int) -
   entries.sort_by_int(((key, _)) => key.int())
 
   full_count = entries.size / page_size
-  var pages = List<Page<W, N>>(), counts = [0; max_stretches]
+  var pages = List<Page<W, N>>()
+  var counts = [0; max_stretches]
+  var earlier = [count_of(0); max_stretches]
   pages.reserve_exact(full_count + 1)
   for number in 0..=full_count {
-    earlier = arrays.map(counts, count_of)
     var page = Page { keys: [W.padding(); page_size], earlier, sampled: [0; max_stretches] }
     for slot, (key, stretch) in entries.chunk_up_to(number, page_size) {
       page.keys[slot] = key
       page.sampled[Int(stretch)] |= u32(1) << slot
       counts[Int(stretch)] += 1
+      earlier[Int(stretch)] = count_of(counts[Int(stretch)])
     }
 
     pages.push(page)
