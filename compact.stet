@@ -142,13 +142,18 @@ inline fn PackedBlock.pass(self, slot: Int, key: u32, offset: u32) -> u32 {
   if (@words[slot] < key) & leads_on(@words[7], slot) { @words[slot] - offset } else { offset }
 }
 
+// A block's number in its level. The top list gives it as a Count and a little more.
 type Number = u32 where it < 2 * block_limit
 
 // A query's progress along each stretch.
 type Walk {
-  numbers: [Number; max_stretches] = [0; max_stretches],  // The next block's number in its level,
-  places: [u32; max_stretches] = [0; max_stretches],  // and its index among all the blocks.
-  offsets: [u32; max_stretches] = [0; max_stretches],  // The answer from the last level searched.
+  // The next block to search, by its number in its level and by its index among all the blocks.
+  numbers: [Number; max_stretches] = [0; max_stretches],
+  places: [u32; max_stretches] = [0; max_stretches],
+
+  // The answer from the level that was just searched. A position is signed so that its guard comes
+  // after the vector code.
+  offsets: [u32; max_stretches] = [0; max_stretches],
   positions: [i32; max_stretches] = [0; max_stretches],
 }
 

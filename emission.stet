@@ -31,7 +31,7 @@ type Layout = compact(Compact) | wide(Wide)
 // Builds an index in time proportional to the number of lines and catalogues. Each catalogue lists
 // its wavelengths from shortest to longest, and may be empty or have repeats.
 pub fn Index.new(catalogues: [List<Int>]) -> Index fails Unsorted {
-  tested claim succeeds == every wavelengths in catalogues { wavelengths.is_sorted() }
+  claim succeeds == every wavelengths in catalogues { wavelengths.is_sorted() }
 
   check_sorted(catalogues)
   if Compact.new(catalogues) is some(compact) { return Index { layout: :compact(compact) } }

@@ -18,6 +18,8 @@ pub const key_count = block_size - 1
 pub trait Word: Plain + Ordered {
   // This fills the slots after the last entry. It's above every key, and no peak is above it.
   padding() -> Self
+    claim every word: Self { not result < word }
+
   int(self) -> Int
 }
 
@@ -86,12 +88,16 @@ pub inline fn keys_of<W: Word>(wavelengths: [Int], midpoint: fn(Int, Int) -> W) 
 pub inline fn merge<W: Word>(own: [W], next_sample: [W], add: fn(Int, Block<W>)) -> List<W> {
   // Each level passes on a seventh of its entries, so all the samples together hold at most a sixth
   // as many as there are lines.
-  tested claim result.size == (own.size + next_sample.size) / 7
+  claim result.size == (own.size + next_sample.size) / 7
 
   full_count = (own.size + next_sample.size) / block_size
   var sample = List<W>(), own_count = 0, borrowed_count = 0
   sample.reserve(full_count)
-  for number in 0..=full_count {
+  for number in 0..full_count + 1 {
+    invariant sample.size == min(number, full_count)
+    invariant own_count + borrowed_count == number * block_size
+    invariant borrowed_count <= next_sample.size
+
     borrowed_before = borrowed_count
 
     // In a long catalogue, most blocks borrow nothing.
@@ -106,6 +112,9 @@ pub inline fn merge<W: Word>(own: [W], next_sample: [W], add: fn(Int, Block<W>))
 
     var keys = [W.padding(); block_size], borrowed = u32(0)
     for slot in 0..block_size {
+      invariant own_count + borrowed_count == number * block_size + slot
+      invariant borrowed_count <= next_sample.size
+
       own_key = own.get(own_count) else W.padding()
       borrowed_key = next_sample.get(borrowed_count) else W.padding()
       is_borrowed = borrowed_key < own_key

@@ -17,7 +17,7 @@ pub fn Wide.new(catalogues: [List<Int>]) -> Wide {
 
 // The longest peak that goes to the shorter of two lines.
 inline fn midpoint(shorter: Int, longer: Int) -> Int {
-  tested claim is_as_near(shorter, longer, result) and not is_as_near(shorter, longer, result + 1)
+  claim is_as_near(shorter, longer, result) and not is_as_near(shorter, longer, result + 1)
   require shorter < longer
 
   Int((i128(shorter) + longer) >> 1)
