@@ -6,6 +6,9 @@
   comes.
 - The spec speaks only of sorted lists. We refuse an unsorted one and don't sort it, since
   positions in the answers would then no longer be positions in the caller's list.
+- The spec has one binary search at the top, and doesn't say that the levels are then visited in
+  order. We keep one chain in the caller's order, but give the top list bridges to as many as 64 of
+  its levels, and walk on from those side by side.
 
 ## Rules that must always hold
 1. I get the line that a separate binary search of each catalogue would give me, even with

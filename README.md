@@ -44,40 +44,68 @@ an intensity or a label. For a repeated wavelength, it's the index of the first.
 
 ## How it works
 
-Each catalogue is merged with every fourth entry of the merged list after it (level.stet). Every
-entry has two bridges, which are packed into a count and a bit. One leads to a block of four entries
-in the next level. The other leads to the entry's place in its own catalogue, where the nearer of
-two neighbours is the answer (catalogue.stet). A query also prefetches eight levels ahead.
+Each catalogue is merged with every seventh entry of the merged list after it (level.stet). A line's
+key is the midpoint between it and the next line. Every entry has two bridges, which are packed into
+a count and a bit. One leads to a block of seven entries in the next level. The other leads to the
+entry's place in its own catalogue, which is the position of the answer.
+
+The one binary search is in a top list, whose entries have bridges to as many as 64 evenly spaced
+levels of that chain (top.stet). A query walks the stretches from those side by side, so it seldom
+waits for memory.
+
+`Index.new` picks one of two layouts, which give the same answers:
+- **Compact** (compact.stet) has 32-bit keys, and searches 16 levels at once with vectors. It's used
+  when all the wavelengths are less than 2^31 apart, which is over 2,000 nm in femtometres. It takes
+  up to about 6 million lines in a catalogue and 134 million in all, and no shortest wavelength
+  within 2^32 of `Int`'s maximum.
+- **Wide** (wide.stet) takes everything else.
 
 ## Speed and memory
 
-`stet build bench/main.stet -o tmp/bench && tmp/bench` times a million lines in 500 catalogues. On
-one core of a server, that gave roughly:
+`stet build bench/day.stet -o tmp/day && tmp/day` runs an analyst's day of flames. It builds an index
+of a million lines in 500 uneven catalogues and asks for 50,000 peaks, 20 times over. On one core of
+a server with AVX-512, that takes about 1.8 s, or 5 ms a build and 1.7 µs a peak, including reading
+the answers. With AVX2 alone it takes about 2.4 s.
+
+`stet build bench/main.stet -o tmp/bench && tmp/bench` times a million lines in 500 catalogues of
+other shapes. That gave roughly:
 
 | Catalogues | Building | 20,000 peaks | The same by separate searches |
 |-|-:|-:|-:|
-| Each covers the whole spectrum | 45 ms | 250 ms | 1,150 ms |
-| Each has a band of its own | 40 ms | 170 ms | 380 ms |
-| Many repeated wavelengths | 20 ms | 190 ms | 1,170 ms |
-| All empty but one | 15 ms | 120 ms | 40 ms |
+| Each covers the whole spectrum | 8 ms | 35 ms | 670 ms |
+| Each has a band of its own | 5 ms | 30 ms | 270 ms |
+| Many repeated wavelengths | 11 ms | 35 ms | 680 ms |
+| All empty but one | 5 ms | 35 ms | 27 ms |
+| The whole spectrum, in the wide layout | 11 ms | 85 ms | 670 ms |
 
-The index takes about 32 bytes for each line, and 150 for each catalogue.
+However small the index, a peak takes at least 40 to 50 ns.
+
+The compact layout takes about 6 bytes for each line and 40 for each catalogue, and the wide one
+about 19 and 100. The top list grows when there are few catalogues, up to 3 more bytes a line in the
+compact layout and 5 in the wide one.
 
 ## What's proved, and what's tested
 
 These are proved, for every call that returns:
 - Catalogues are accepted exactly when all of them are sorted.
+- Each level passes on a seventh of its entries, rounded down, to the level before.
+- In the wide layout, the midpoint of two lines is the longest peak that's at least as near the
+  shorter one.
+
+The answers are only tested. laws.stet states their rules as tested claims:
 - There's one answer for each catalogue, and it's `none` exactly when that catalogue is empty.
 - An answer is always one of that catalogue's own lines, with the position of its first repeat.
-- Given the peak's place in a catalogue, the line that's picked is the nearest, and the shorter in a
-  tie.
-- The index has at most one block for every three lines, and one more for each catalogue.
+- It's the nearest line, and the shorter in a tie.
 
-That the cascade finds the peak's place in each catalogue is only tested, and so is that no call
-panics: the few indexes and ranges that aren't proved are checked at run time. The tests compare
-answers with a separate binary search and with a plain scan, on generated catalogues, deep and uneven
-ones, and the ends of `Int`'s range. test/full_size.sh compares all 40 million of the benchmark's
-answers. Which line `Unsorted` names is only tested, and the times and bytes above are measured.
+It's also only tested that the index has at most one block for every six lines and one more for each
+level, which line `Unsorted` names, and that no call panics. The indexes and ranges that aren't
+proved are checked at run time.
+
+The tests compare answers with a separate binary search and with a plain scan, on generated
+catalogues, uneven ones in both layouts, and the ends of `Int`'s range. They also compare the compact
+layout with the wide one. test/full_size.sh compares all 50 million of bench/main.stet's answers, and
+test/largest.sh checks catalogues on both sides of the compact layout's limit on their length. The
+times above are measured, and the bytes are worked out from the layouts.
 
 The constant work for each catalogue isn't proved. It follows from the layout, since a query
-searches one block of each level and then compares two lines, and the benchmark times it.
+searches one block of each level, and the benchmarks time it.
