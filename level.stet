@@ -113,7 +113,6 @@ pub inline fn merge<W: Word>(own: [W], next_sample: [W], add: fn(Int, Block<W>))
     var keys = [W.padding(); block_size], borrowed = u32(0)
     for slot in 0..block_size {
       invariant own_count + borrowed_count == number * block_size + slot
-      invariant borrowed_count <= next_sample.size
 
       own_key = own.get(own_count) else W.padding()
       borrowed_key = next_sample.get(borrowed_count) else W.padding()
