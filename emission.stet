@@ -32,13 +32,26 @@ type Layout = compact(Compact) | wide(Wide)
 // its wavelengths from shortest to longest, and may be empty or have repeats.
 pub fn Index.new(catalogues: [List<Int>]) -> Index fails Unsorted {
   claim succeeds == every wavelengths in catalogues { wavelengths.is_sorted() }
+  claim if fails unsorted { is_first_disorder(catalogues, unsorted) }
 
   check_sorted(catalogues)
   if Compact.new(catalogues) is some(compact) { return Index { layout: :compact(compact) } }
   Index { layout: :wide(Wide(catalogues)) }
 }
 
+// Whether that line is shorter than the one before it, and all the earlier lines are in order.
+spec fn is_first_disorder(catalogues: [List<Int>], unsorted: Unsorted) -> Bool {
+  wavelengths = catalogues.get(unsorted.catalogue) else return false
+  0 < unsorted.position < wavelengths.size
+    and wavelengths[unsorted.position] < wavelengths[unsorted.position - 1]
+    and (every i in 1..unsorted.position { wavelengths[i - 1] <= wavelengths[i] })
+    and every earlier in 0..unsorted.catalogue { catalogues[earlier].is_sorted() }
+}
+
 fn check_sorted(catalogues: [List<Int>]) fails Unsorted {
+  claim succeeds == every wavelengths in catalogues { wavelengths.is_sorted() }
+  claim if fails unsorted { is_first_disorder(catalogues, unsorted) }
+
   for catalogue, wavelengths in catalogues {
     for position in 1..wavelengths.size {
       if wavelengths[position] < wavelengths[position - 1] { fail Unsorted { catalogue, position } }

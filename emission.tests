@@ -52,6 +52,13 @@ test "the first line that's out of order is reported" {
     == "catalogue 1 isn't sorted: line 2 is shorter than the one before it"
 }
 
+test "a line that's out of order is found wherever it is" {
+  (catalogue, position) = (each(0, 2, 3), each(1..4))
+  var catalogues: List<List<Int>> = [[1, 2, 3, 4], [], [5, 5, 5, 5], [1, 1, 2, 2]]
+  catalogues[catalogue][position] = each(0, Int.min_value())
+  expect Index(catalogues) fails Unsorted { catalogue, position }
+}
+
 test "any catalogues give the answers of a search and of a scan" (
   lists: List<List<Int>>,
   peaks: List<Int>,
