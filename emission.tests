@@ -95,6 +95,14 @@ test "the ends of Int's range are ordinary wavelengths" {
 // Wavelengths in the first unit get the compact layout, and those in the second get the wide one.
 const units = [1, 1 << 40]
 
+test "the compact layout is used where it fits" {
+  (fine, coarse) = (units[1], units[0])
+  expect Index([[], [coarse, 9 * coarse], [0]]).layout is :compact(_)
+  expect Index([[], [fine, 9 * fine], [0]]).layout is :wide(_)
+  expect Index([[-5], [(1 << 31) - 6]]).layout is :compact(_)
+  expect Index([[-5], [(1 << 31) - 5]]).layout is :wide(_)
+}
+
 // Generated lists are too short for an entry to be borrowed through several levels. These range
 // from empty to long, and from all repeats to spread out.
 fn uneven_catalogue(unit: Int, edit rng: random.Rng) -> List<Int> {
