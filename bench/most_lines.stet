@@ -1,0 +1,31 @@
+// Checks the answers for the most lines in all that the compact layout takes, and for one more. It
+// needs about 4 GB of memory, and exits with 1 if any is wrong.
+
+import emission { Index, Line }
+
+const catalogue_count = 70
+const most_lines = (1 << 27) - catalogue_count - 65
+const spacing = 100
+
+data Mismatch { line_count: Int, peak: Int, catalogue: Int }
+
+// Lines are evenly spaced from the catalogue's own number, so the answers need no search.
+fn check(line_count: Int) {
+  sizes = List.filled_by(catalogue_count, number => (line_count + number) / catalogue_count)
+  index = Index.new(List.filled_by(catalogue_count, number => {
+    List.filled_by(sizes[number], i => number + i * spacing)
+  }))
+
+  for peak in catalogue_count..(sizes[0] + 1000) * spacing by 997 {
+    for catalogue, answer in index.nearest(peak) {
+      position = min((peak - catalogue + spacing / 2 - 1) / spacing, sizes[catalogue] - 1)
+      expected = Line { wavelength: catalogue + position * spacing, position }
+      if answer != expected { fail Mismatch { line_count, peak, catalogue } }
+    }
+  }
+}
+
+fn main() {
+  for line_count in [most_lines, most_lines + 1] { check(line_count) }
+  Console.print("every answer matches")
+}
