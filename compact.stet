@@ -5,7 +5,7 @@
 // which is twice their midpoint, so taking one line from its key gives the next.
 
 import ./cascade { Cascade }
-import ./level { Block, block_size, key_count, stored_slots }
+import ./level { Block, Counter, Encoding, block_size, key_count, stored_slots }
 import ./line { Line }
 import ./top { max_stretches }
 
@@ -37,11 +37,15 @@ inline fn leads_on(bridges: u32, slot: Int) -> Bool {
 const block_limit = 1 << 27
 type Count = u32 where it < block_limit
 
+Count is Counter {
+  inline fn from_int(count: Int) -> Count { u32(count) }
+}
+
 // Any offset can be added to this.
 type Origin = Int where it <= Int.max_value() - Int(u32.max_value())
 
 pub type Compact {
-  cascade: Cascade<u32, Count, PackedBlock>,
+  cascade: Cascade<Packing>,
   shortest: Origin,
   longest: Int,
   catalogue_count: Size,
@@ -56,13 +60,7 @@ pub fn Compact.new(catalogues: [List<Int>]) -> Compact? {
     return none
   }
 
-  cascade = Cascade<u32, Count, PackedBlock>.new(
-    catalogues,
-    (shorter, longer) => u32((shorter - shortest) + (longer - shortest)),
-    count => u32(count),
-    (wavelengths, number, block) => pack(block, number, wavelengths, shortest),
-  )
-
+  cascade = Cascade.new(catalogues, Packing { shortest })
   var empty_catalogues = List<Size>()
   for depth, wavelengths in catalogues {
     if wavelengths.is_empty() { empty_catalogues.push(depth) }
@@ -76,6 +74,22 @@ pub fn Compact.new(catalogues: [List<Int>]) -> Compact? {
 fn has_small_counts(catalogues: [List<Int>]) -> Bool {
   catalogues.all(list => list.size < (block_size - 1) * count_limit)
     and catalogues.sum(list => list.size + 1) + max_stretches < block_limit
+}
+
+data Packing { shortest: Int }
+
+Packing is Encoding {
+  Key = u32
+  Count = Count
+  Stored = PackedBlock
+
+  inline fn midpoint(self, shorter: Int, longer: Int) -> u32 {
+    u32((shorter - @shortest) + (longer - @shortest))
+  }
+
+  inline fn store(self, wavelengths: [Int], number: Int, block: Block<u32>) -> PackedBlock {
+    pack(block, number, wavelengths, @shortest)
+  }
 }
 
 inline fn pack(block: Block<u32>, number: Int, wavelengths: [Int], shortest: Int) -> PackedBlock {

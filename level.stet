@@ -33,6 +33,26 @@ u32 is Word {
   inline fn int(self) -> Int { Int(self) }
 }
 
+// A kind of number that counts of blocks can be stored as.
+pub trait Counter: Plain { from_int(count: Int) -> Self }
+
+Int is Counter {
+  inline fn from_int(count: Int) -> Int { count }
+}
+
+// How a layout stores its levels.
+pub trait Encoding {
+  type Key: Word
+  type Count: Counter
+  type Stored: Plain
+
+  // The key between two neighbouring lines.
+  midpoint(self, shorter: Int, longer: Int) -> Self.Key
+
+  // Takes a catalogue, and one of its blocks with its number.
+  store(self, wavelengths: [Int], number: Int, block: Block<Self.Key>) -> Self.Stored
+}
+
 // Every entry is either the catalogue's own or borrowed, so one count for the block and one bit for
 // each entry hold both bridges of all seven.
 pub data Block<W> {
@@ -70,28 +90,37 @@ pub inline fn Block.bridges<W: Word>(self, number: Int, peak: W) -> Bridges {
 }
 
 // Returns the keys of a sorted catalogue's lines.
-pub inline fn keys_of<W: Word>(wavelengths: [Int], midpoint: fn(Int, Int) -> W) -> List<W> {
+pub inline fn keys_of<E: Encoding>(wavelengths: [Int], encoding: E) -> List<E.Key> {
   longest = wavelengths.last() else return []
   count = wavelengths.partition_point(wavelength => wavelength < longest)
-  var keys = List.filled(count, W.padding()), key = W.padding()
+  var keys = List.filled(count, E.Key.padding()), key = E.Key.padding()
   for i in reverse 0..count {
-    if wavelengths[i] != wavelengths[i + 1] { key = midpoint(wavelengths[i], wavelengths[i + 1]) }
+    if wavelengths[i] != wavelengths[i + 1] {
+      key = encoding.midpoint(wavelengths[i], wavelengths[i + 1])
+    }
+
     keys[i] = key
   }
 
   keys
 }
 
-// Merges a catalogue's keys with the next level's sample. It passes each block to `add`, with its
-// number, and returns this level's own sample. There's always a slot after the last entry, for the
-// peaks that are above them all.
-pub inline fn merge<W: Word>(own: [W], next_sample: [W], add: fn(Int, Block<W>)) -> List<W> {
+// Merges a catalogue's keys with the next level's sample. It adds the level to `blocks`, and
+// returns its own sample. There's always a slot after the last entry, for the peaks that are above
+// them all.
+pub inline fn merge<E: Encoding>(
+  wavelengths: [Int],
+  own: [E.Key],
+  next_sample: [E.Key],
+  encoding: E,
+  edit blocks: List<E.Stored>,
+) -> List<E.Key> {
   // Each level passes on a seventh of its entries, so all the samples together hold at most a sixth
   // as many as there are lines.
   claim result.size == (own.size + next_sample.size) / 7
 
   full_count = (own.size + next_sample.size) / block_size
-  var sample = List<W>(), own_count = 0, borrowed_count = 0
+  var sample = List<E.Key>(), own_count = 0, borrowed_count = 0
   sample.reserve(full_count)
   for number in 0..full_count + 1 {
     invariant sample.size == min(number, full_count)
@@ -101,21 +130,21 @@ pub inline fn merge<W: Word>(own: [W], next_sample: [W], add: fn(Int, Block<W>))
     borrowed_before = borrowed_count
 
     // In a long catalogue, most blocks borrow nothing.
-    next_borrowed = next_sample.get(borrowed_count) else W.padding()
+    next_borrowed = next_sample.get(borrowed_count) else E.Key.padding()
     if own.slice(own_count, own_count + block_size) is some(run)
         and run[key_count] <= next_borrowed {
-      add(number, Block.of(run, borrowed_before, 0))
+      blocks.push(encoding.store(wavelengths, number, Block.of(run, borrowed_before, 0)))
       sample.push(run[key_count])
       own_count += block_size
       continue
     }
 
-    var keys = [W.padding(); block_size], borrowed = u32(0)
+    var keys = [E.Key.padding(); block_size], borrowed = u32(0)
     for slot in 0..block_size {
       invariant own_count + borrowed_count == number * block_size + slot
 
-      own_key = own.get(own_count) else W.padding()
-      borrowed_key = next_sample.get(borrowed_count) else W.padding()
+      own_key = own.get(own_count) else E.Key.padding()
+      borrowed_key = next_sample.get(borrowed_count) else E.Key.padding()
       is_borrowed = borrowed_key < own_key
       keys[slot] = min(own_key, borrowed_key)
       borrowed |= u32(is_borrowed) << slot
@@ -124,7 +153,7 @@ pub inline fn merge<W: Word>(own: [W], next_sample: [W], add: fn(Int, Block<W>))
     }
 
     if number < full_count { sample.push(keys[key_count]) }
-    add(number, Block.of(keys, borrowed_before, borrowed))
+    blocks.push(encoding.store(wavelengths, number, Block.of(keys, borrowed_before, borrowed)))
   }
 
   sample

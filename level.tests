@@ -1,12 +1,14 @@
+import ./wide { Unpacked }
+
 fn blocks_and_sample(own: [Int], next_sample: [Int]) -> (List<Block<Int>>, List<Int>) {
   var blocks = List<Block<Int>>()
-  sample = merge(own, next_sample, (_, block) => blocks.push(block))
+  sample = merge([], own, next_sample, Unpacked {}, edit blocks)
   (blocks, sample)
 }
 
 test "repeats share a key, and the longest line has none" {
-  expect keys_of([2, 2, 4, 8, 8, 8, 10, 10], (a, b) => (a + b) / 2) == [3, 3, 6, 9, 9, 9]
-  expect keys_of([5, 5], (a, b) => (a + b) / 2).is_empty()
+  expect keys_of([2, 2, 4, 8, 8, 8, 10, 10], Unpacked {}) == [3, 3, 6, 9, 9, 9]
+  expect keys_of([5, 5], Unpacked {}).is_empty()
 }
 
 test "the sample is every seventh entry, whether own or borrowed" {

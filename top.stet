@@ -6,7 +6,7 @@
 // entries has a bridge into every stretch.
 
 import masks
-import ./level { Word }
+import ./level { Counter, Word }
 
 pub const max_stretches = 64
 
@@ -30,7 +30,7 @@ pub type Top<W, N> {
 }
 
 // Takes the sample of each stretch's first level.
-pub inline fn Top.new<W: Word, N: Plain>(samples: [List<W>], count_of: fn(Int) -> N) -> Top<W, N> {
+pub inline fn Top.new<W: Word, N: Counter>(samples: [List<W>]) -> Top<W, N> {
   require samples.size <= max_stretches
 
   var entries = List<(W, u8)>()
@@ -44,7 +44,7 @@ pub inline fn Top.new<W: Word, N: Plain>(samples: [List<W>], count_of: fn(Int) -
   full_count = entries.size / page_size
   var pages = List<Page<W, N>>()
   var counts = [0; max_stretches]
-  var earlier = [count_of(0); max_stretches]
+  var earlier = [N.from_int(0); max_stretches]
   pages.reserve_exact(full_count + 1)
   for number in 0..=full_count {
     var page = Page { keys: [W.padding(); page_size], earlier, sampled: [0; max_stretches] }
@@ -52,7 +52,7 @@ pub inline fn Top.new<W: Word, N: Plain>(samples: [List<W>], count_of: fn(Int) -
       page.keys[slot] = key
       page.sampled[Int(stretch)] |= u32(1) << slot
       counts[Int(stretch)] += 1
-      earlier[Int(stretch)] = count_of(counts[Int(stretch)])
+      earlier[Int(stretch)] = N.from_int(counts[Int(stretch)])
     }
 
     pages.push(page)

@@ -8,7 +8,7 @@ type Crowded = Int where 0 <= it < 16
 
 test "the bridges count each sample's entries below a peak" (lists: List<List<Crowded>>) {
   samples = lists.first_items(max_stretches).map(list => list.map(key => Int(key)).sorted())
-  top = Top<Int, Int>.new(samples, count => count)
+  top = Top<Int, Int>.new(samples)
   for peak in -1..=16 {
     expect bridges(top, peak)[..samples.size]
       == samples.map(sample => sample.count(key => key < peak))
@@ -17,6 +17,6 @@ test "the bridges count each sample's entries below a peak" (lists: List<List<Cr
 
 test "the bridges are right on both sides of a page's end" {
   size = each(0, page_size - 1, page_size, page_size + 1, 3 * page_size)
-  top = Top<Int, Int>.new([List.filled_by(size, i => i)], count => count)
+  top = Top<Int, Int>.new([List.filled_by(size, i => i)])
   for peak in 0..=size { expect bridges(top, peak)[0] == peak }
 }

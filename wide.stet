@@ -2,17 +2,29 @@
 // catalogue, where nothing borrowed is ever stored.
 
 import ./cascade { Cascade }
-import ./level { Block }
+import ./level { Block, Encoding }
 import ./line { Line }
 import ./top { max_stretches }
 
-pub type Wide { cascade: Cascade<Int, Int, Block<Int>>, catalogues: List<List<Int>> }
+pub type Wide { cascade: Cascade<Unpacked>, catalogues: List<List<Int>> }
 
 // The catalogues have to be sorted.
 pub fn Wide.new(catalogues: [List<Int>]) -> Wide {
-  cascade =
-    Cascade<Int, Int, Block<Int>>.new(catalogues, midpoint, count => count, (_, _, block) => block)
-  Wide { cascade, catalogues: copy catalogues }
+  Wide { cascade: Cascade.new(catalogues, Unpacked {}), catalogues: copy catalogues }
+}
+
+// Stores blocks as they are.
+pub data Unpacked {}
+
+pub Unpacked is Encoding {
+  Key = Int
+  Count = Int
+  Stored = Block<Int>
+
+  inline fn midpoint(self, shorter: Int, longer: Int) -> Int { midpoint(shorter, longer) }
+  inline fn store(self, _wavelengths: [Int], _number: Int, block: Block<Int>) -> Block<Int> {
+    block
+  }
 }
 
 // The longest peak that goes to the shorter of two lines.
