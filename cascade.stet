@@ -1,6 +1,7 @@
 // The levels of all the catalogues, chained together in the caller's order, under one top list.
 
 import ./level { Encoding, block_size, keys_of, merge }
+import ./proofs/keys { can_encode }
 import ./top { Top, max_stretches }
 
 pub type Cascade<E: Encoding> {
@@ -15,6 +16,8 @@ pub type Cascade<E: Encoding> {
 } where stretch_count <= max_stretches
 
 pub inline fn Cascade.new(catalogues: [List<Int>], encoding: E) -> Cascade<E> {
+  proved require every depth in 0..catalogues.size { can_encode(catalogues[depth], encoding) }
+
   // There's at most one block for every six lines, and one more for each level.
   tested claim 6 * (result.blocks.size - result.level_count()) <= catalogues.sum(list => list.size)
 

@@ -7,6 +7,7 @@
 import ./cascade { Cascade }
 import ./level { Block, Counter, Encoding, block_size, key_count, stored_slots }
 import ./line { Line }
+import ./proofs/keys { are_ascending }
 import ./top { max_stretches }
 
 // The number of levels that are searched at once.
@@ -52,10 +53,12 @@ pub type Compact {
   empty_catalogues: List<Size>,
 }
 
-// Returns none if the catalogues don't fit in 32-bit words. They have to be sorted.
+// Returns none if the catalogues don't fit in 32-bit words.
 pub fn Compact.new(catalogues: [List<Int>]) -> Compact? {
-  shortest = try Origin.of(catalogues.filter_map(list => list.first()).min() else 0)
-  longest = catalogues.filter_map(list => list.last()).max() else 0
+  proved require are_ascending(catalogues)
+
+  shortest = try Origin.of(shortest_of(catalogues))
+  longest = longest_of(catalogues)
   if i128(longest) - shortest > u32.max_value() / 2 or not has_small_counts(catalogues) {
     return none
   }
@@ -67,6 +70,22 @@ pub fn Compact.new(catalogues: [List<Int>]) -> Compact? {
   }
 
   Compact { cascade, shortest, longest, catalogue_count: catalogues.size, empty_catalogues }
+}
+
+fn shortest_of(catalogues: [List<Int>]) -> Int {
+  claim every list in catalogues { list.is_empty() or result <= list[0] }
+  claim (result == 0 and every list in catalogues { list.is_empty() })
+    or any list in catalogues { not list.is_empty() and result == list[0] }
+
+  catalogues.filter_map(list => list.first()).min() else 0
+}
+
+fn longest_of(catalogues: [List<Int>]) -> Int {
+  claim every list in catalogues { list.is_empty() or list[list.size - 1] <= result }
+  claim (result == 0 and every list in catalogues { list.is_empty() })
+    or any list in catalogues { not list.is_empty() and result == list[list.size - 1] }
+
+  catalogues.filter_map(list => list.last()).max() else 0
 }
 
 // No sample is over a sixth as long as the longest catalogue, and that bounds a block's count.
@@ -82,6 +101,9 @@ Packing is Encoding {
   Key = u32
   Count = Count
   Stored = PackedBlock
+
+  spec fn covers(self, wavelength: Int) -> Bool { 0 <= wavelength - @shortest < 1 << 31 }
+  spec fn key_of(self, sum: Int) -> Int { sum - 2 * @shortest }
 
   inline fn midpoint(self, shorter: Int, longer: Int) -> u32 {
     u32((shorter - @shortest) + (longer - @shortest))

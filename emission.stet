@@ -7,6 +7,7 @@ pub module
 
 import ./compact { Compact }
 import ./line
+import ./proofs/keys { is_ascending, sorted_is_ascending }
 import ./wide { Wide }
 
 // An emission line: its `wavelength`, and its `position` in its catalogue, counting from 0. If the
@@ -35,6 +36,7 @@ pub fn Index.new(catalogues: [List<Int>]) -> Index fails Unsorted {
   claim if fails unsorted { is_first_disorder(catalogues, unsorted) }
 
   check_sorted(catalogues)
+  prove every list in catalogues { is_ascending(list) } by { sorted_is_ascending(list) }
   if Compact.new(catalogues) is some(compact) { return Index { layout: :compact(compact) } }
   Index { layout: :wide(Wide(catalogues)) }
 }

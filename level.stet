@@ -9,6 +9,8 @@
 // the sample that the level before borrows. So if n entries of that sample are below a peak, the
 // first entry that isn't below it is in block n, and six comparisons find it.
 
+import ./proofs/keys { are_keys, can_encode, double_reach, has_keys, keys_can_be_merged }
+
 pub const block_size = 7
 
 // A block doesn't store its last key. That's in the sample, and no peak that gets here is above it.
@@ -46,8 +48,15 @@ pub trait Encoding {
   type Count: Counter
   type Stored: Plain
 
-  // The key between two neighbouring lines.
+  // Whether it can store this wavelength.
+  spec covers(self, wavelength: Int) -> Bool
+
+  // The key between two lines, given their sum. A larger sum never has a smaller key.
+  spec key_of(self, sum: Int) -> Int
+
   midpoint(self, shorter: Int, longer: Int) -> Self.Key
+    proved require shorter < longer and @covers(shorter) and @covers(longer)
+    claim result.int() == @key_of(shorter + longer) and result < Self.Key.padding()
 
   // Takes a catalogue, and one of its blocks with its number.
   store(self, wavelengths: [Int], number: Int, block: Block<Self.Key>) -> Self.Stored
@@ -91,10 +100,19 @@ pub inline fn Block.bridges<W: Word>(self, number: Int, peak: W) -> Bridges {
 
 // Returns the keys of a sorted catalogue's lines.
 pub inline fn keys_of<E: Encoding>(wavelengths: [Int], encoding: E) -> List<E.Key> {
+  proved require can_encode(wavelengths, encoding)
+  claim has_keys(wavelengths, encoding, result) and are_keys(result)
+  claim never panics
+
   longest = wavelengths.last() else return []
   count = wavelengths.partition_point(wavelength => wavelength < longest)
   var keys = List.filled(count, E.Key.padding()), key = E.Key.padding()
   for i in reverse 0..count {
+    invariant keys.size == count and (i == count or key == keys[i])
+    invariant every j in i..count {
+      keys[j] < E.Key.padding() and keys[j].int() == encoding.key_of(double_reach(wavelengths, j))
+    }
+
     if wavelengths[i] != wavelengths[i + 1] {
       key = encoding.midpoint(wavelengths[i], wavelengths[i + 1])
     }
@@ -102,6 +120,7 @@ pub inline fn keys_of<E: Encoding>(wavelengths: [Int], encoding: E) -> List<E.Ke
     keys[i] = key
   }
 
+  proof keys_can_be_merged(wavelengths, encoding, keys)
   keys
 }
 

@@ -4,12 +4,14 @@
 import ./cascade { Cascade }
 import ./level { Block, Encoding }
 import ./line { Line }
+import ./proofs/keys { are_ascending }
 import ./top { max_stretches }
 
 pub type Wide { cascade: Cascade<Unpacked>, catalogues: List<List<Int>> }
 
-// The catalogues have to be sorted.
 pub fn Wide.new(catalogues: [List<Int>]) -> Wide {
+  proved require are_ascending(catalogues)
+
   Wide { cascade: Cascade.new(catalogues, Unpacked {}), catalogues: copy catalogues }
 }
 
@@ -20,6 +22,9 @@ pub Unpacked is Encoding {
   Key = Int
   Count = Int
   Stored = Block<Int>
+
+  spec fn covers(self, _wavelength: Int) -> Bool { true }
+  spec fn key_of(self, sum: Int) -> Int { sum >> 1 }
 
   inline fn midpoint(self, shorter: Int, longer: Int) -> Int { midpoint(shorter, longer) }
   inline fn store(self, _wavelengths: [Int], _number: Int, block: Block<Int>) -> Block<Int> {
