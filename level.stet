@@ -9,7 +9,9 @@
 // the sample that the level before borrows. So if n entries of that sample are below a peak, the
 // first entry that isn't below it is in block n, and six comparisons find it.
 
-import ./proofs/keys { are_keys, can_encode, double_reach, has_keys, keys_can_be_merged }
+import ./proofs/bits { count_ones_adds_bits }
+import ./proofs/keys { are_keys, can_encode, double_reach, has_keys, is_rank, keys_can_be_merged }
+import ./proofs/merged { Level }
 
 pub const block_size = 7
 
@@ -96,6 +98,32 @@ pub inline fn Block.bridges<W: Word>(self, number: Int, peak: W) -> Bridges {
 
   next_block = @borrowed_before + (@borrowed & below).count_ones()
   Bridges { position: number * block_size + below.count_ones() - next_block, next_block }
+}
+
+// A block's bridges are the peak's ranks in the two lists that were merged.
+pub proof fn block_gives_ranks(level: Level<Int>, number: Size, block: Block<Int>, peak: Int) {
+  require level.is_valid(), level.stops_in(peak, number), level.has_block(number, block)
+  claim is_rank(level.own, peak, block.bridges(number, peak).position)
+  claim is_rank(level.borrowed, peak, block.bridges(number, peak).next_block)
+
+  slot = level.slot_for(peak, number, 0)
+  merged.search_stops_in_block(level, peak, number)
+  merged.bridges_are_ranks(level, peak, number * block_size + slot)
+  merged.bits_count_borrowed(level, number, block.borrowed, slot)
+  count_ones_adds_bits(block.borrowed, slot)
+  bridges_at_slot(block, number, peak, slot)
+}
+
+proof fn bridges_at_slot(block: Block<Int>, number: Size, peak: Int, slot: Int) {
+  spec bridges = block.bridges(number, peak)
+
+  require 0 <= slot <= key_count, every k in 0..key_count { (block.keys[k] < peak) == (k < slot) }
+
+  claim bridges.next_block
+        == block.borrowed_before + bits.low_bits(block.borrowed, slot).count_ones()
+      and bridges.position == number * block_size + slot - bridges.next_block by {
+    cases slot
+  }
 }
 
 // Returns the keys of a sorted catalogue's lines.
