@@ -1,7 +1,11 @@
 // The levels of all the catalogues, chained together in the caller's order, under one top list.
 
-import ./level { Encoding, block_size, keys_of, merge }
-import ./proofs/keys { can_encode }
+part proofs/cascade
+
+import ./level { Counter, Encoding, Word, block_size, keys_of, merge }
+import ./line { line_count }
+import ./proofs/keys { are_keys, can_encode }
+import ./proofs/merged { Level, can_store }
 import ./top { Top, max_stretches }
 
 pub type Cascade<E: Encoding> {
@@ -13,34 +17,101 @@ pub type Cascade<E: Encoding> {
 
   // For each step along the stretches, where each one's level starts in `blocks`.
   pub readonly level_starts: List<[E.Count; max_stretches]>,
+
+  // What it was made from, and what each level means.
+  pub readonly catalogues: ProofOnly<List<List<Int>>>,
+  pub readonly encoding: ProofOnly<E>,
+  links: ProofOnly<List<Link<E.Key>>>,
 } where stretch_count <= max_stretches
+  claim @level_starts.size > 0 and @links.size == @stretch_count * @level_starts.size
+  claim @catalogues.size <= @links.size <= @blocks.size < E.Count.limit
+  claim is_chain(@links, 0, @catalogues, @blocks, @encoding)
+  claim has_starts(@level_starts, @links, 0)
+
+// No sample is over a sixth as long as the longest catalogue, and that bounds a block's count.
+// There are fewer blocks than lines and levels together, and that bounds their indexes.
+pub spec fn Cascade.has_room(catalogues: [List<Int>]) -> Bool {
+  (every list in catalogues { list.size < (block_size - 1) * E.sample_limit })
+    and line_count(catalogues) + catalogues.size + max_stretches < E.Count.limit
+}
+
+pub fn Cascade.can_count(catalogues: [List<Int>]) -> Bool {
+  claim result == Cascade<E>.has_room(catalogues)
+  claim never panics
+
+  catalogues.all(list => list.size < (block_size - 1) * E.sample_limit)
+    and catalogues.sum(list => i128(list.size)) + catalogues.size + max_stretches < E.Count.limit
+}
 
 pub inline fn Cascade.new(catalogues: [List<Int>], encoding: E) -> Cascade<E> {
   proved require every depth in 0..catalogues.size { can_encode(catalogues[depth], encoding) }
+  proved require Cascade<E>.has_room(catalogues)
+  claim result.catalogues == catalogues and identical(result.encoding, encoding)
 
   // There's at most one block for every six lines, and one more for each level.
-  tested claim 6 * (result.blocks.size - result.level_count()) <= catalogues.sum(list => list.size)
+  claim 6 * (result.blocks.size - result.level_count()) <= line_count(catalogues)
+  claim result.level_count() < catalogues.size + max_stretches
 
-  length = max(catalogues.size.ceil_div(max_stretches), 1)
-  stretch_count = catalogues.size.ceil_div(length)
+  (stretch_count, length) = cut_into_stretches(catalogues.size)
   level_count = stretch_count * length
 
   var blocks = List<E.Stored>()
   var level_starts = List.filled(length, [E.Count.from_int(0); max_stretches])
   var sample = List<E.Key>(), top_samples = List.filled(stretch_count, List<E.Key>())
+  spec var links = blank_links<E.Key>(level_count)
   blocks.reserve_exact(catalogues.sum(list => list.size) / (block_size - 1) + level_count)
   for stretch in reverse 0..stretch_count {
+    invariant links.size == level_count and level_starts.size == length
+    invariant is_built_from(links, stretch * length, catalogues, blocks, encoding)
+    invariant sample == sample_at(links, stretch * length)
+    invariant has_starts(level_starts, links, stretch * length)
+
     for step in reverse 0..length {
+      invariant links.size == level_count and level_starts.size == length
+      invariant is_built_from(links, stretch * length + step, catalogues, blocks, encoding)
+      invariant sample == sample_at(links, stretch * length + step)
+      invariant has_starts(level_starts, links, stretch * length + step)
+
       depth = stretch * length + step
-      wavelengths = if depth < catalogues.size { catalogues[depth][..] } else { no_lines }
+      prove 0 <= depth < level_count
+      spec starts_before = level_starts
+      spec blocks_before = blocks
       level_starts[step][stretch] = E.Count.from_int(blocks.size)
-      sample = merge(wavelengths, keys_of(wavelengths, encoding), sample, encoding, edit blocks)
+
+      wavelengths = if depth < catalogues.size { catalogues[depth][..] } else { no_lines }
+      own = keys_of(wavelengths, encoding)
+      spec level = Level { wavelengths, own, borrowed: sample }
+      proof next_level_fits(links, depth, level, catalogues, blocks, encoding)
+      sample = merge(wavelengths, own, sample, encoding, edit blocks)
+
+      spec link = Link { level, sample, start: blocks_before.size }
+      proof chain_grows(links, depth, link, catalogues, blocks_before, blocks, encoding)
+      proof starts_grow(links, stretch, step, link, starts_before, level_starts)
+      spec links = links.with_item_at(depth, link)
     }
 
     top_samples[stretch] = sample
   }
 
-  Cascade { top: Top<E.Key, E.Count>.new(top_samples), blocks, stretch_count, level_starts }
+  Cascade {
+    top: Top<E.Key, E.Count>.new(top_samples),
+    blocks,
+    stretch_count,
+    level_starts,
+    catalogues: proof_only(catalogues),
+    encoding: proof_only(encoding),
+    links: proof_only(links),
+  }
+}
+
+// Returns the number of stretches, and their length.
+inline fn cut_into_stretches(catalogue_count: Size) -> (Size, Size) {
+  claim result.0 <= max_stretches and 1 <= result.1 <= catalogue_count / max_stretches + 1
+  claim catalogue_count <= result.0 * result.1 < catalogue_count + max_stretches
+  claim never panics
+
+  length = max(catalogue_count.ceil_div(max_stretches), 1)
+  (catalogue_count.ceil_div(length), length)
 }
 
 const no_lines: [Int] = []

@@ -4,10 +4,14 @@
 // A wavelength is stored as its offset from the shortest of all. A key is the sum of two offsets,
 // which is twice their midpoint, so taking one line from its key gives the next.
 
+part proofs/compact
+
 import ./cascade { Cascade }
 import ./level { Block, Counter, Encoding, block_size, key_count, stored_slots }
 import ./line { Line }
 import ./proofs/keys { are_ascending }
+import ./proofs/bits { ones_below }
+import ./proofs/merged { Level, can_store }
 import ./top { max_stretches }
 
 // The number of levels that are searched at once.
@@ -39,6 +43,9 @@ const block_limit = 1 << 27
 type Count = u32 where it < block_limit
 
 Count is Counter {
+  limit = block_limit
+
+  spec fn value(self) -> Int { self }
   inline fn from_int(count: Int) -> Count { u32(count) }
 }
 
@@ -59,7 +66,7 @@ pub fn Compact.new(catalogues: [List<Int>]) -> Compact? {
 
   shortest = try Origin.of(shortest_of(catalogues))
   longest = longest_of(catalogues)
-  if i128(longest) - shortest > u32.max_value() / 2 or not has_small_counts(catalogues) {
+  if i128(longest) - shortest > u32.max_value() / 2 or not Cascade<Packing>.can_count(catalogues) {
     return none
   }
 
@@ -88,51 +95,102 @@ fn longest_of(catalogues: [List<Int>]) -> Int {
   catalogues.filter_map(list => list.last()).max() else 0
 }
 
-// No sample is over a sixth as long as the longest catalogue, and that bounds a block's count.
-// There are fewer blocks than lines and levels together, and that bounds their indexes.
-fn has_small_counts(catalogues: [List<Int>]) -> Bool {
-  catalogues.all(list => list.size < (block_size - 1) * count_limit)
-    and catalogues.sum(list => list.size + 1) + max_stretches < block_limit
-}
-
 data Packing { shortest: Int }
 
 Packing is Encoding {
   Key = u32
   Count = Count
   Stored = PackedBlock
+  sample_limit = count_limit
 
   spec fn covers(self, wavelength: Int) -> Bool { 0 <= wavelength - @shortest < 1 << 31 }
   spec fn key_of(self, sum: Int) -> Int { sum - 2 * @shortest }
+
+  spec fn is_stored(self, stored: PackedBlock, level: Level<u32>, number: Int) -> Bool {
+    is_packed(stored.words, level, number, @shortest)
+  }
 
   inline fn midpoint(self, shorter: Int, longer: Int) -> u32 {
     u32((shorter - @shortest) + (longer - @shortest))
   }
 
-  inline fn store(self, wavelengths: [Int], number: Int, block: Block<u32>) -> PackedBlock {
-    pack(block, number, wavelengths, @shortest)
+  inline fn store(
+    self,
+    wavelengths: [Int],
+    number: Int,
+    block: Block<u32>,
+    level: ProofOnly<Level<u32>>,
+  ) -> PackedBlock {
+    pack(block, number, wavelengths, @shortest, level)
   }
 }
 
-inline fn pack(block: Block<u32>, number: Int, wavelengths: [Int], shortest: Int) -> PackedBlock {
+inline fn pack(
+  block: Block<u32>,
+  number: Int,
+  wavelengths: [Int],
+  shortest: Int,
+  level: ProofOnly<Level<u32>>,
+) -> PackedBlock {
+  proved require can_store(level, Packing { shortest }) and level.wavelengths == wavelengths
+  proved require 0 <= number <= level.full_count() and level.has_block(number, block)
+  claim is_packed(result.words, level, number, shortest)
+  claim never panics
+
+  proof merged.padding_comes_last(level, number * block_size)
   lines = wavelengths[number * block_size - block.borrowed_before..]
   first = if lines.is_empty() { u32(0) } else { u32(lines[0] - shortest) }
-  bridges = (u32(block.borrowed_before) << count_shift)
-    | (leading_slots(lines, block.borrowed) << key_count)
-    | block.borrowed
+  leading = leading_slots(lines, block.borrowed)
+  prove every slot in 0..key_count {
+    has_bit32(leading, slot) == moves_on(level, number * block_size + slot)
+  } by {
+    merged.bits_count_borrowed(level, number, block.borrowed, slot)
+  }
+
+  bridges = pack_bridges(block.borrowed_before, leading, block.borrowed)
   keys = block.keys
-  PackedBlock { words: [keys[0], keys[1], keys[2], keys[3], keys[4], keys[5], first, bridges] }
+  words = [keys[0], keys[1], keys[2], keys[3], keys[4], keys[5], first, bridges]
+  prove every slot in 0..key_count { words[slot] == keys[slot] }
+  prove is_packed(words, level, number, shortest)
+  proof packed_words_are_in_order(words, level, number, shortest)
+  PackedBlock { words }
+}
+
+inline fn pack_bridges(borrowed_before: Size, leading: u32, borrowed: u32) -> u32 {
+  proved require borrowed_before < count_limit, leading <= stored_slots, borrowed <= stored_slots
+  claim result >> count_shift == borrowed_before
+  claim every slot in 0..key_count { leads_on(result, slot) == has_bit32(leading, slot) }
+  claim every slot in 0..key_count { has_bit32(result, slot) == has_bit32(borrowed, slot) }
+  claim never panics
+
+  (u32(borrowed_before) << count_shift) | (leading << key_count) | borrowed
 }
 
 // Returns a bit for each entry that leads to a longer line, given the lines from the block's first.
 inline fn leading_slots(lines: [Int], borrowed: u32) -> u32 {
+  claim result <= stored_slots
+  claim every slot in 0..key_count { has_bit32(result, slot) == is_leading(lines, borrowed, slot) }
+  claim never panics
+
   if lines.size >= block_size and has_no_repeats(lines[..block_size]) {
+    prove every i in 0..key_count { lines[i] < lines[i + 1] }
+    prove every k in 0..key_count {
+      has_bit32(~borrowed & stored_slots, k) != has_bit32(borrowed, k)
+    }
+
     return ~borrowed & stored_slots
   }
 
   var leading = u32(0), position = 0
   for slot in 0..key_count {
+    invariant position == min(slot - ones_below(borrowed, slot), max(lines.size - 1, 0))
+    invariant leading <= stored_slots
+    invariant every k in 0..key_count {
+      has_bit32(leading, k) == (k < slot and is_leading(lines, borrowed, k))
+    }
+
     if ((borrowed >> slot) & 1) == 0 and position + 1 < lines.size {
+      proof bits.setting_a_bit(leading, slot, lines[position] != lines[position + 1])
       leading |= u32(lines[position] != lines[position + 1]) << slot
       position += 1
     }

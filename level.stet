@@ -11,7 +11,7 @@
 
 import ./proofs/bits { count_ones_adds_bits }
 import ./proofs/keys { are_keys, can_encode, double_reach, has_keys, is_rank, keys_can_be_merged }
-import ./proofs/merged { Level }
+import ./proofs/merged { Level, can_store }
 
 pub const block_size = 7
 
@@ -38,9 +38,20 @@ u32 is Word {
 }
 
 // A kind of number that counts of blocks can be stored as.
-pub trait Counter: Plain { from_int(count: Int) -> Self }
+pub trait Counter: Plain {
+  // Every count is below this.
+  const limit: Int
+
+  spec value(self) -> Int
+
+  from_int(count: Int) -> Self
+    claim result.value() == count
+}
 
 Int is Counter {
+  limit = 1 << 48  // No list is longer.
+
+  spec fn value(self) -> Int { self }
   inline fn from_int(count: Int) -> Int { count }
 }
 
@@ -49,6 +60,9 @@ pub trait Encoding {
   type Key: Word
   type Count: Counter
   type Stored: Plain
+
+  // A level has to borrow fewer entries than this.
+  const sample_limit: Int
 
   // Whether it can store this wavelength.
   spec covers(self, wavelength: Int) -> Bool
@@ -60,8 +74,20 @@ pub trait Encoding {
     proved require shorter < longer and @covers(shorter) and @covers(longer)
     claim result.int() == @key_of(shorter + longer) and result < Self.Key.padding()
 
+  // Whether this is the stored form of one of a level's blocks.
+  spec is_stored(self, stored: Self.Stored, level: Level<Self.Key>, number: Int) -> Bool
+
   // Takes a catalogue, and one of its blocks with its number.
-  store(self, wavelengths: [Int], number: Int, block: Block<Self.Key>) -> Self.Stored
+  store(
+    self,
+    wavelengths: [Int],
+    number: Int,
+    block: Block<Self.Key>,
+    level: ProofOnly<Level<Self.Key>>,
+  ) -> Self.Stored
+    proved require can_store(level, self) and level.wavelengths == wavelengths
+    proved require 0 <= number <= level.full_count() and level.has_block(number, block)
+    claim @is_stored(result, level, number)
 }
 
 // Every entry is either the catalogue's own or borrowed, so one count for the block and one bit for
@@ -79,6 +105,9 @@ pub const stored_slots = (u32(1) << key_count) - 1
 // registers.
 inline fn Block.of<W: Word>(keys: [W], borrowed_before: Size, borrowed: u32) -> Block<W> {
   require keys.size == block_size
+  claim result.borrowed_before == borrowed_before and result.borrowed <= stored_slots
+  claim every k in 0..key_count { result.keys[k] == keys[k] }
+  claim every k in 0..key_count { has_bit32(result.borrowed, k) == has_bit32(borrowed, k) }
 
   stored = [keys[0], keys[1], keys[2], keys[3], keys[4], keys[5]]
   Block { keys: stored, borrowed_before, borrowed: borrowed & stored_slots }
@@ -162,9 +191,19 @@ pub inline fn merge<E: Encoding>(
   encoding: E,
   edit blocks: List<E.Stored>,
 ) -> List<E.Key> {
+  spec level = Level { wavelengths, own, borrowed: next_sample }
+  spec start = old blocks.size
+
+  proved require can_store(level, encoding) and start + level.full_count() < 1 << 48
+
   // Each level passes on a seventh of its entries, so all the samples together hold at most a sixth
   // as many as there are lines.
   claim result.size == (own.size + next_sample.size) / 7
+  claim level.has_sample(result)
+  claim blocks.size == start + result.size + 1
+  claim every i in 0..start { identical(blocks[i], (old blocks)[i]) }
+  claim every i in start..blocks.size { encoding.is_stored(blocks[i], level, i - start) }
+  claim never panics
 
   full_count = (own.size + next_sample.size) / block_size
   var sample = List<E.Key>(), own_count = 0, borrowed_count = 0
@@ -172,35 +211,55 @@ pub inline fn merge<E: Encoding>(
   for number in 0..full_count + 1 {
     invariant sample.size == min(number, full_count)
     invariant own_count + borrowed_count == number * block_size
-    invariant borrowed_count <= next_sample.size
+    invariant 0 <= borrowed_count <= next_sample.size
+    invariant borrowed_count == level.borrowed_before(number * block_size)
+    invariant every i in 0..sample.size { sample[i] == level.key(i * block_size + key_count) }
+    invariant blocks.size == start + number
+    invariant every i in 0..start { identical(blocks[i], (old blocks)[i]) }
+    invariant every i in start..blocks.size { encoding.is_stored(blocks[i], level, i - start) }
 
+    spec first = number * block_size
     borrowed_before = borrowed_count
 
     // In a long catalogue, most blocks borrow nothing.
     next_borrowed = next_sample.get(borrowed_count) else E.Key.padding()
     if own.slice(own_count, own_count + block_size) is some(run)
         and run[key_count] <= next_borrowed {
-      blocks.push(encoding.store(wavelengths, number, Block.of(run, borrowed_before, 0)))
+      proof merged.run_is_own(level, first, block_size)
+      block = Block.of(run, borrowed_before, 0)
+      prove level.has_block(number, block)
+      blocks.push(encoding.store(wavelengths, number, block, proof_only(level)))
       sample.push(run[key_count])
       own_count += block_size
       continue
     }
 
     var keys = [E.Key.padding(); block_size], borrowed = u32(0)
+    proof zero_has_no_bits()
     for slot in 0..block_size {
       invariant own_count + borrowed_count == number * block_size + slot
+      invariant borrowed_count == level.borrowed_before(first + slot)
+      invariant every k in 0..slot { keys[k] == level.key(first + k) }
+      invariant every k in 0..32 {
+        has_bit32(borrowed, k) == (k < slot and level.is_borrowed(first + k))
+      }
 
       own_key = own.get(own_count) else E.Key.padding()
       borrowed_key = next_sample.get(borrowed_count) else E.Key.padding()
       is_borrowed = borrowed_key < own_key
+      prove is_borrowed == level.is_borrowed(first + slot)
       keys[slot] = min(own_key, borrowed_key)
+      prove keys[slot] == level.key(first + slot)
+      proof bits.setting_a_bit(borrowed, slot, is_borrowed)
       borrowed |= u32(is_borrowed) << slot
       borrowed_count += Int(is_borrowed)
       own_count += Int(not is_borrowed)
     }
 
     if number < full_count { sample.push(keys[key_count]) }
-    blocks.push(encoding.store(wavelengths, number, Block.of(keys, borrowed_before, borrowed)))
+    block = Block.of(keys, borrowed_before, borrowed)
+    prove level.has_block(number, block)
+    blocks.push(encoding.store(wavelengths, number, block, proof_only(level)))
   }
 
   sample

@@ -5,6 +5,7 @@ import ./cascade { Cascade }
 import ./level { Block, Encoding }
 import ./line { Line }
 import ./proofs/keys { are_ascending }
+import ./proofs/merged { Level }
 import ./top { max_stretches }
 
 pub type Wide { cascade: Cascade<Unpacked>, catalogues: List<List<Int>> }
@@ -12,8 +13,12 @@ pub type Wide { cascade: Cascade<Unpacked>, catalogues: List<List<Int>> }
 pub fn Wide.new(catalogues: [List<Int>]) -> Wide {
   proved require are_ascending(catalogues)
 
+  if not Cascade<Unpacked>.can_count(catalogues) { too_many_lines() }
   Wide { cascade: Cascade.new(catalogues, Unpacked {}), catalogues: copy catalogues }
 }
+
+// The catalogues alone would fill two petabytes, but a proof doesn't know that no machine has that.
+pub fn too_many_lines() -> never { panic("there are about 2^48 lines or more") }
 
 // Stores blocks as they are.
 pub data Unpacked {}
@@ -22,12 +27,25 @@ pub Unpacked is Encoding {
   Key = Int
   Count = Int
   Stored = Block<Int>
+  sample_limit = 1 << 48
 
   spec fn covers(self, _wavelength: Int) -> Bool { true }
   spec fn key_of(self, sum: Int) -> Int { sum >> 1 }
 
+  spec fn is_stored(self, stored: Block<Int>, level: Level<Int>, number: Int) -> Bool {
+    opaque
+
+    level.has_block(number, stored)
+  }
+
   inline fn midpoint(self, shorter: Int, longer: Int) -> Int { midpoint(shorter, longer) }
-  inline fn store(self, _wavelengths: [Int], _number: Int, block: Block<Int>) -> Block<Int> {
+  inline fn store(
+    self,
+    _wavelengths: [Int],
+    _number: Int,
+    block: Block<Int>,
+    _level: ProofOnly<Level<Int>>,
+  ) -> Block<Int> {
     block
   }
 }

@@ -9,9 +9,17 @@ pub spec fn padded<W: Word>(keys: [W], i: Int) -> W {
   if 0 <= i < keys.size { keys[i] } else { W.padding() }
 }
 
-pub spec data Level<W: Word> { wavelengths: List<Int>, own: List<W>, borrowed: List<W> }
+pub data Level<W: Word> { wavelengths: List<Int>, own: List<W>, borrowed: List<W> }
 
 pub spec fn Level.is_valid(self) -> Bool { are_keys(@own) and are_keys(@borrowed) }
+
+// Whether this is a catalogue's level, and the encoding has room for it.
+pub spec fn can_store<E: Encoding>(level: Level<E.Key>, encoding: E) -> Bool {
+  level.is_valid()
+    and can_encode(level.wavelengths, encoding)
+    and has_keys(level.wavelengths, encoding, level.own)
+    and level.borrowed.size < E.sample_limit
+}
 
 pub spec fn Level.size(self) -> Int { @own.size + @borrowed.size }
 
@@ -176,4 +184,20 @@ pub proof fn search_stops_in_block<W: Word>(level: Level<W>, peak: W, number: In
   prove every slot in stop..key_count { peak <= level.key(number * block_size + slot) } by {
     keys_ascend(level, number * block_size + stop, number * block_size + slot)
   }
+}
+
+// If the last of some own keys comes before the next borrowed one, they all do.
+pub proof fn run_is_own<W: Word>(level: Level<W>, entry: Int, count: Int) {
+  spec start = level.own_before(entry)
+
+  require level.is_valid(), entry >= 0, count >= 0, start + count <= level.own.size
+  require count == 0
+    or level.own[start + count - 1] <= padded(level.borrowed, level.borrowed_before(entry))
+  decreases count
+
+  claim level.borrowed_before(entry + count) == level.borrowed_before(entry)
+  claim every k in 0..count { not level.is_borrowed(entry + k) }
+  claim every k in 0..count { level.key(entry + k) == level.own[start + k] }
+
+  if count > 0 { run_is_own(level, entry, count - 1) }
 }

@@ -1,0 +1,190 @@
+// What a chain of levels means, and why each level that's added keeps it right.
+
+part of cascade
+
+// A level, the sample that it passes on, and the index of its first block.
+data Link<W: Word> { level: Level<W>, sample: List<W>, start: Int }
+
+spec fn blank_links<W: Word>(count: Int) -> [Link<W>] {
+  claim result.size == max(count, 0)
+
+  level = Level<W> { wavelengths: [], own: [], borrowed: [] }
+  range_list(0, count).map(_ => Link { level, sample: [], start: 0 })
+}
+
+spec fn sample_at<W: Word>(links: [Link<W>], depth: Int) -> [W] {
+  if 0 <= depth < links.size { links[depth].sample } else { [] }
+}
+
+pub spec fn catalogue_at(catalogues: [List<Int>], depth: Int) -> [Int] {
+  if 0 <= depth < catalogues.size { catalogues[depth] } else { [] }
+}
+
+// The number of lines in the catalogues from this one on.
+spec fn lines_from(catalogues: [List<Int>], depth: Int) -> Int {
+  opaque
+
+  line_count(catalogues[min(max(depth, 0), catalogues.size)..])
+}
+
+proof fn lines_add_up(catalogues: [List<Int>], depth: Int) {
+  require depth >= 0
+  claim lines_from(catalogues, depth)
+    == catalogue_at(catalogues, depth).size + lines_from(catalogues, depth + 1)
+  claim 0 <= lines_from(catalogues, depth) <= line_count(catalogues)
+}
+
+// Whether a level's blocks are where its link says.
+spec fn is_placed<E: Encoding>(link: Link<E.Key>, blocks: [E.Stored], encoding: E) -> Bool {
+  opaque
+
+  end = link.start + link.level.full_count() + 1
+  can_store(link.level, encoding)
+    and link.level.has_sample(link.sample)
+    and 0 <= link.start
+    and end <= blocks.size
+    and every i in link.start..end { encoding.is_stored(blocks[i], link.level, i - link.start) }
+}
+
+proof fn stays_placed<E: Encoding>(
+  link: Link<E.Key>,
+  before: [E.Stored],
+  blocks: [E.Stored],
+  encoding: E,
+) {
+  require is_placed(link, before, encoding), before.size <= blocks.size
+  require every i in 0..before.size { identical(blocks[i], before[i]) }
+  claim is_placed(link, blocks, encoding)
+}
+
+// Whether each level from `first` on is its catalogue, merged with the sample of the next.
+spec fn is_chain<E: Encoding>(
+  links: [Link<E.Key>],
+  first: Int,
+  catalogues: [List<Int>],
+  blocks: [E.Stored],
+  encoding: E,
+) -> Bool {
+  opaque
+
+  first >= 0 and every depth in first..links.size {
+    is_placed(links[depth], blocks, encoding)
+      and links[depth].level.wavelengths == catalogue_at(catalogues, depth)
+      and links[depth].level.borrowed == sample_at(links, depth + 1)
+      and (depth + 1 < links.size or links[depth].start == 0)
+  }
+}
+
+// Whether it's also small enough. The sample is counted since its entries will be stored again.
+spec fn is_built_from<E: Encoding>(
+  links: [Link<E.Key>],
+  first: Int,
+  catalogues: [List<Int>],
+  blocks: [E.Stored],
+  encoding: E,
+) -> Bool {
+  full_count = blocks.size - (links.size - first)
+  is_chain(links, first, catalogues, blocks, encoding)
+    and full_count >= 0
+    and 6 * full_count + sample_at(links, first).size <= lines_from(catalogues, first)
+}
+
+proof fn next_level_fits<E: Encoding>(
+  links: [Link<E.Key>],
+  depth: Int,
+  level: Level<E.Key>,
+  catalogues: [List<Int>],
+  blocks: [E.Stored],
+  encoding: E,
+) {
+  require 0 <= depth < links.size < catalogues.size + max_stretches
+  require Cascade<E>.has_room(catalogues),
+    is_built_from(links, depth + 1, catalogues, blocks, encoding)
+  require level.wavelengths == catalogue_at(catalogues, depth),
+    can_encode(level.wavelengths, encoding)
+  require keys.has_keys(level.wavelengths, encoding, level.own), are_keys(level.own)
+  require level.borrowed == sample_at(links, depth + 1)
+  claim can_store(level, encoding) and blocks.size + level.full_count() < E.Count.limit
+
+  lines_add_up(catalogues, depth)
+  if links.get(depth + 1) is some(next) {
+    prove is_placed(next, blocks, encoding)
+    unfold is_placed(next, blocks, encoding)
+    prove next.level.wavelengths == catalogue_at(catalogues, depth + 1)
+    merged.sample_can_be_merged(next.level, next.sample)
+  }
+}
+
+proof fn chain_grows<E: Encoding>(
+  links: [Link<E.Key>],
+  depth: Int,
+  link: Link<E.Key>,
+  catalogues: [List<Int>],
+  before: [E.Stored],
+  blocks: [E.Stored],
+  encoding: E,
+) {
+  require 0 <= depth < links.size, catalogues.size <= links.size
+  require is_built_from(links, depth + 1, catalogues, before, encoding)
+  require link.level.wavelengths == catalogue_at(catalogues, depth)
+  require link.level.borrowed == sample_at(links, depth + 1), is_placed(link, blocks, encoding)
+  require link.start == before.size, blocks.size == before.size + link.sample.size + 1
+  require every i in 0..before.size { identical(blocks[i], before[i]) }
+  claim is_built_from(links.with_item_at(depth, link), depth, catalogues, blocks, encoding)
+
+  lines_add_up(catalogues, depth)
+  unfold is_placed(link, blocks, encoding)
+  prove every later in depth + 1..links.size { is_placed(links[later], blocks, encoding) } by {
+    stays_placed(links[later], before, blocks, encoding)
+  }
+}
+
+// Whether the table has the start of each level from `first` on, and 0 everywhere else.
+spec fn has_starts<W: Word, N: Counter>(
+  starts: [[N; max_stretches]],
+  links: [Link<W>],
+  first: Int,
+) -> Bool {
+  opaque
+
+  first >= 0 and every step in 0..starts.size {
+    every stretch in 0..max_stretches {
+      depth = stretch * starts.size + step
+      starts[step][stretch].value()
+        == if first <= depth < links.size { links[depth].start } else { 0 }
+    }
+  }
+}
+
+proof fn starts_grow<W: Word, N: Counter>(
+  links: [Link<W>],
+  stretch: Int,
+  step: Int,
+  link: Link<W>,
+  before: [[N; max_stretches]],
+  starts: [[N; max_stretches]],
+) {
+  spec depth = stretch * starts.size + step
+
+  require 0 <= stretch < max_stretches, 0 <= step < starts.size, before.size == starts.size
+  require depth < links.size, has_starts(before, links, depth + 1)
+  require starts[step][stretch].value() == link.start
+  require every row in 0..starts.size {
+    every column in 0..max_stretches {
+      (row == step and column == stretch) or identical(starts[row][column], before[row][column])
+    }
+  }
+
+  claim has_starts(starts, links.with_item_at(depth, link), depth)
+
+  depths_differ(starts.size, stretch, step)
+}
+
+pub proof fn depths_differ(length: Int, stretch: Int, step: Int) {
+  require 0 <= step < length
+  claim every row in 0..length {
+    every column in 0..max_stretches {
+      (column * length + row == stretch * length + step) == (row == step and column == stretch)
+    }
+  }
+}
