@@ -27,6 +27,10 @@ pub type Cascade<E: Encoding> {
   claim @catalogues.size <= @links.size <= @blocks.size < E.Count.limit
   claim is_chain(@links, 0, @catalogues, @blocks, @encoding)
   claim has_starts(@level_starts, @links, 0)
+  claim @top.samples.size == @stretch_count
+  claim every stretch in 0..@stretch_count {
+    @top.samples[stretch] == sample_at(@links, stretch * @level_starts.size)
+  }
 
 // No sample is over a sixth as long as the longest catalogue, and that bounds a block's count.
 // There are fewer blocks than lines and levels together, and that bounds their indexes.
@@ -52,6 +56,10 @@ pub inline fn Cascade.new(catalogues: [List<Int>], encoding: E) -> Cascade<E> {
   claim 6 * (result.blocks.size - result.level_count()) <= line_count(catalogues)
   claim result.level_count() < catalogues.size + max_stretches
 
+  // With the top list, that makes under 2.2 numbers for each line.
+  claim 10 * result.numbers_kept() <= 22 * line_count(catalogues) + 90 * catalogues.size + 8000
+  claim never panics
+
   (stretch_count, length) = cut_into_stretches(catalogues.size)
   level_count = stretch_count * length
 
@@ -65,12 +73,24 @@ pub inline fn Cascade.new(catalogues: [List<Int>], encoding: E) -> Cascade<E> {
     invariant is_built_from(links, stretch * length, catalogues, blocks, encoding)
     invariant sample == sample_at(links, stretch * length)
     invariant has_starts(level_starts, links, stretch * length)
+    invariant top_samples.size == stretch_count
+    invariant every later in stretch..stretch_count {
+      top_samples[later] == sample_at(links, later * length)
+    }
+
+    invariant top_samples.sum(each => each.size) <= blocks.size - (level_count - stretch * length)
 
     for step in reverse 0..length {
       invariant links.size == level_count and level_starts.size == length
       invariant is_built_from(links, stretch * length + step, catalogues, blocks, encoding)
       invariant sample == sample_at(links, stretch * length + step)
       invariant has_starts(level_starts, links, stretch * length + step)
+      invariant every later in stretch + 1..stretch_count {
+        top_samples[later] == sample_at(links, later * length)
+      }
+
+      invariant top_samples.sum(each => each.size) + (if step < length { sample.size } else { 0 })
+        <= blocks.size - (level_count - stretch * length - step)
 
       depth = stretch * length + step
       prove 0 <= depth < level_count
@@ -119,3 +139,8 @@ const no_lines: [Int] = []
 pub inline fn Cascade.stretch_length(self) -> Size { @level_starts.size }
 
 pub inline fn Cascade.level_count(self) -> Int { @stretch_count * @stretch_length() }
+
+// A block is eight numbers in either layout.
+pub spec fn Cascade.numbers_kept(self) -> Int {
+  @top.numbers_kept() + 8 * @blocks.size + max_stretches * @level_starts.size + 1
+}
