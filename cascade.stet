@@ -4,9 +4,9 @@ part proofs/cascade
 
 import ./level { Counter, Encoding, Word, block_size, keys_of, merge }
 import ./line { line_count }
-import ./proofs/keys { are_keys, can_encode }
+import ./proofs/keys { are_keys, can_encode, is_rank }
 import ./proofs/merged { Level, can_store }
-import ./top { Top, max_stretches }
+import ./top { Top, max_stretches, rank_in }
 
 pub type Cascade<E: Encoding> {
   pub readonly top: Top<E.Key, E.Count>,
@@ -25,6 +25,7 @@ pub type Cascade<E: Encoding> {
 } where stretch_count <= max_stretches
   claim @level_starts.size > 0 and @links.size == @stretch_count * @level_starts.size
   claim @catalogues.size <= @links.size <= @blocks.size < E.Count.limit
+  claim @level_starts.size <= @catalogues.size / max_stretches + 1
   claim is_chain(@links, 0, @catalogues, @blocks, @encoding)
   claim has_starts(@level_starts, @links, 0)
   claim @top.samples.size == @stretch_count

@@ -2,6 +2,21 @@
 // wavelength is repeated there, that's the index of the first.
 pub data Line { wavelength: Int, position: Size }
 
+// Whether this is a catalogue's right answer for a peak. There's only one.
+pub spec fn is_answer(wavelengths: [Int], peak: Int, answer: Line?) -> Bool {
+  opaque
+
+  line = answer else return wavelengths.is_empty()
+  0 <= line.position < wavelengths.size
+    and line.wavelength == wavelengths[line.position]
+    and is_nearest(wavelengths, peak, line.position)
+}
+
+pub spec fn are_answers(catalogues: [List<Int>], peak: Int, answers: [Line?]) -> Bool {
+  answers.size == catalogues.size
+    and every depth in 0..catalogues.size { is_answer(catalogues[depth], peak, answers[depth]) }
+}
+
 // Whether no line is nearer the peak than this one, and no earlier line is as near.
 pub spec fn is_nearest(wavelengths: [Int], peak: Int, position: Int) -> Bool {
   opaque

@@ -17,7 +17,6 @@ pub const max_stretches = 64
 // As in a level, a count for the page and a bit for each entry hold all the bridges.
 const page_size = 32
 
-pub type Stretch = Int where 0 <= it < max_stretches
 pub type InPage = u32 where it <= page_size
 
 type Page<W, N> {
@@ -154,7 +153,7 @@ inline fn next_page<W: Word, N: Counter>(
 
 // Visits each stretch with two counts. Their sum is the number of the block to search in its first
 // level.
-pub inline fn Top.each_bridge(self, peak: W, visit: fn(Stretch, N, InPage)) {
+pub inline fn Top.each_bridge(self, peak: W, visit: fn(Int, N, InPage)) {
   (number, below) = @search(peak)
   page = @pages[number]
   for stretch in 0..max_stretches {

@@ -188,3 +188,80 @@ pub proof fn depths_differ(length: Int, stretch: Int, step: Int) {
     }
   }
 }
+
+// The rest is what a query's proof needs.
+
+pub spec fn Cascade.level(self, depth: Int) -> Level<E.Key> {
+  opaque
+
+  if 0 <= depth < @links.size {
+    @links[depth].level
+  } else {
+    Level { wavelengths: [], own: [], borrowed: [] }
+  }
+}
+
+// Whether this is the block to search for a peak, in the level at this depth. Past the last level,
+// it's block 0.
+pub spec fn Cascade.leads_to(self, peak: E.Key, depth: Int, number: Int) -> Bool {
+  opaque
+
+  is_rank(sample_at(@links, depth), peak, number)
+}
+
+pub proof fn top_leads_to_stretches<E: Encoding>(cascade: Cascade<E>, peak: E.Key) {
+  claim every stretch in 0..max_stretches {
+    number = rank_in(cascade.top.samples, stretch, peak)
+    0 <= number <= 1 << 48 and cascade.leads_to(peak, stretch * cascade.stretch_length(), number)
+  } by {
+    if cascade.links.get(stretch * cascade.stretch_length()) is some(link) {
+      prove stretch < cascade.stretch_count
+      prove is_placed(link, cascade.blocks, cascade.encoding)
+      merged.sample_can_be_merged(link.level, link.sample)
+      keys.count_is_rank(link.sample, peak)
+    } else {
+      prove stretch >= cascade.stretch_count
+    }
+  }
+}
+
+// A walk that has come the right way finds its block, and can go on by the peak's rank among what
+// that level borrowed.
+pub proof fn step_finds_block<E: Encoding>(
+  cascade: Cascade<E>,
+  peak: E.Key,
+  stretch: Int,
+  step: Int,
+  number: Int,
+) {
+  spec depth = stretch * cascade.stretch_length() + step
+  spec level = cascade.level(depth)
+  spec place = cascade.level_starts[step][stretch].value() + number
+
+  require 0 <= stretch < cascade.stretch_count, 0 <= step < cascade.stretch_length()
+  require cascade.leads_to(peak, depth, number)
+
+  claim can_store(level, cascade.encoding) and level.stops_in(peak, number)
+  claim level.wavelengths == catalogue_at(cascade.catalogues, depth)
+  claim 0 <= number <= place < cascade.blocks.size
+    and cascade.encoding.is_stored(cascade.blocks[place], level, number)
+  claim every next in 0..level.borrowed.size + 1 {
+    cascade.leads_to(peak, depth + 1, next) == is_rank(level.borrowed, peak, next)
+  }
+
+  prove 0 <= depth < cascade.links.size
+  link = cascade.links[depth]
+  unfold cascade.level(depth)
+  prove is_placed(link, cascade.blocks, cascade.encoding)
+  unfold is_placed(link, cascade.blocks, cascade.encoding)
+  prove cascade.level_starts[step][stretch].value() == link.start
+  merged.rank_picks_block(link.level, link.sample, peak, number)
+}
+
+// Whether the answers are right for the first `step` levels of each stretch, and for one more level
+// in the first `ahead` stretches.
+pub spec fn is_done(depth: Int, length: Int, step: Int, ahead: Int) -> Bool {
+  require length > 0
+
+  depth % length < step or (depth % length == step and depth / length < ahead)
+}

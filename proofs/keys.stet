@@ -16,6 +16,13 @@ pub spec fn is_rank<W: Word>(keys: [W], peak: W, rank: Int) -> Bool {
     and (rank == keys.size or peak <= keys[rank])
 }
 
+pub proof fn count_is_rank<W: Word>(keys: [W], peak: W) {
+  require is_ascending(keys)
+  claim is_rank(keys, peak, keys.count(key => key < peak))
+
+  if keys.size > 0 { count_is_rank(keys[..keys.size - 1], peak) }
+}
+
 // Whether these can be merged into a level.
 pub spec fn are_keys<W: Word>(keys: [W]) -> Bool {
   is_ascending(keys) and every i in 0..keys.size { keys[i] < W.padding() }
