@@ -6,13 +6,15 @@
 
 part proofs/compact
 
-import ./cascade { Cascade }
+import ./cascade {
+  Cascade, catalogue_at, idle_lane_stays, is_done, step_finds_block, top_leads_to_stretches,
+}
 import ./level { Block, Counter, Encoding, block_size, key_count, stored_slots }
-import ./line { Line }
+import ./line { Line, are_answers, is_answer, is_nearest, line_count }
 import ./proofs/keys { are_ascending }
 import ./proofs/bits { ones_below }
 import ./proofs/merged { Level, can_store }
-import ./top { max_stretches }
+import ./top { max_stretches, rank_in }
 
 // The number of levels that are searched at once.
 const lane_count = 16
@@ -59,10 +61,38 @@ pub type Compact {
   catalogue_count: Size,
   empty_catalogues: List<Size>,
 }
+  claim @cascade.encoding.shortest == @shortest and 0 <= @longest - @shortest < 1 << 31
+  claim every list in @cascade.catalogues { list.is_empty() or list[list.size - 1] <= @longest }
+  claim @catalogue_count == @cascade.catalogues.size
+  claim are_the_empty_ones(@empty_catalogues, @cascade.catalogues)
+
+pub spec fn Compact.catalogues(self) -> [List<Int>] { @cascade.catalogues }
+
+pub spec fn Compact.numbers_kept(self) -> Int {
+  @cascade.numbers_kept() + @empty_catalogues.size + 3
+}
+
+// These catalogues always get this layout. The numbers are README.md's, and not the code's.
+pub spec fn are_ordinary(catalogues: [List<Int>]) -> Bool {
+  line_count(catalogues) + catalogues.size <= 134_000_000 and every list in catalogues {
+    list.size <= 6_000_000 and every wavelength in list {
+      wavelength <= Int.max_value() - (1 << 32) and every other_list in catalogues {
+        every other in other_list { other - wavelength < 1 << 31 }
+      }
+    }
+  }
+}
 
 // Returns none if the catalogues don't fit in 32-bit words.
 pub fn Compact.new(catalogues: [List<Int>]) -> Compact? {
   proved require are_ascending(catalogues)
+  claim if are_ordinary(catalogues) { result is not none }
+  claim if result is some(compact) { compact.catalogues() == catalogues }
+  claim if result is some(compact) {
+    10 * compact.numbers_kept() <= 22 * line_count(catalogues) + 100 * catalogues.size + 9000
+  }
+
+  claim never panics
 
   shortest = try Origin.of(shortest_of(catalogues))
   longest = longest_of(catalogues)
@@ -70,13 +100,27 @@ pub fn Compact.new(catalogues: [List<Int>]) -> Compact? {
     return none
   }
 
-  cascade = Cascade.new(catalogues, Packing { shortest })
-  var empty_catalogues = List<Size>()
+  Compact {
+    cascade: Cascade.new(catalogues, Packing { shortest }),
+    shortest,
+    longest,
+    catalogue_count: catalogues.size,
+    empty_catalogues: find_empty(catalogues),
+  }
+}
+
+fn find_empty(catalogues: [List<Int>]) -> List<Size> {
+  claim are_the_empty_ones(result, catalogues) and result.size <= catalogues.size
+  claim never panics
+
+  var depths = List<Size>()
   for depth, wavelengths in catalogues {
-    if wavelengths.is_empty() { empty_catalogues.push(depth) }
+    invariant are_the_empty_ones(depths, catalogues[..depth]) and depths.size <= depth
+
+    if wavelengths.is_empty() { depths.push(depth) }
   }
 
-  Compact { cascade, shortest, longest, catalogue_count: catalogues.size, empty_catalogues }
+  depths
 }
 
 fn shortest_of(catalogues: [List<Int>]) -> Int {
@@ -261,6 +305,16 @@ inline fn Walk.advance(
   next_starts: [Count; max_stretches],
 ) {
   require 0 <= first <= max_stretches - lane_count
+  proved require every s in first..first + lane_count { @places[s] < blocks.size }
+  claim every s in 0..max_stretches {
+    if first <= s < first + lane_count {
+      @lane(s).follows((old self).lane(s), blocks, key, next_starts[s])
+    } else {
+      @lane(s) == (old self).lane(s)
+    }
+  }
+
+  claim never panics
 
   var row = [PackedBlock { words: [0; 8] }; lane_count]
   for lane in 0..lane_count { row[lane] = blocks[Int(@places[first + lane])] }
@@ -285,6 +339,9 @@ inline fn Walk.advance(
 }
 
 pub simd fn Compact.nearest(self, peak: Int) -> List<Line?> {
+  claim are_answers(@catalogues(), peak, result)
+  claim never panics
+
   // A peak beyond all the lines has the same answers as one at the last of them.
   key = u32(2 * (peak.clamp(@shortest, @longest) - @shortest))
   blocks = @cascade.blocks[..]
@@ -295,21 +352,59 @@ pub simd fn Compact.nearest(self, peak: Int) -> List<Line?> {
   // A lane with no stretch stays at block 0, which is in the last level and borrows nothing.
   var walk = Walk {}
   first_starts = @cascade.level_starts[0]
+  proof top_leads_to_stretches(@cascade, key)
   @cascade.top.each_bridge(key, (stretch, earlier, in_page) => {
+    invariant every s in 0..stretch {
+      walk.numbers[s] == rank_in(@cascade.top.samples, s, key)
+        and walk.places[s] == first_starts[s] + walk.numbers[s]
+    }
+
     walk.numbers[stretch] = earlier + in_page
     walk.places[stretch] = first_starts[stretch] + earlier + in_page
   })
 
+  prove every s in 0..max_stretches { @is_on_course(key, s, 0, walk.lane(s)) } by {
+    lane_sets_out(self, key, s, walk.lane(s))
+  }
+
   var answers = List<Line?>.filled(@cascade.level_count(), none)
   for step in 0..length {
+    invariant every s in 0..max_stretches { @is_on_course(key, s, step, walk.lane(s)) }
+    invariant @has_answers(peak, answers, step, 0)
+
     // There's nothing after the last step, so any starts will do for it.
     next_starts = @cascade.level_starts[min(step + 1, length - 1)]
     for group in 0..max_stretches / lane_count {
+      invariant every s in 0..max_stretches {
+        @is_on_course(key, s, if s < group * lane_count { step + 1 } else { step }, walk.lane(s))
+      }
+
+      invariant every s in 0..min(group * lane_count, stretch_count) {
+        @has_found(peak, s * length + step, walk.lane(s))
+      }
+
       if group * lane_count >= stretch_count { break }
+      spec before = walk
+      prove every s in group * lane_count..(group + 1) * lane_count {
+        walk.places[s] < blocks.size
+      } by {
+        lane_has_a_block(self, key, s, step, walk.lane(s))
+      }
+
       walk.advance(group * lane_count, blocks, key, next_starts)
+      prove every s in group * lane_count..(group + 1) * lane_count {
+        @is_on_course(key, s, step + 1, walk.lane(s))
+          and (s >= stretch_count or @has_found(peak, s * length + step, walk.lane(s)))
+      } by {
+        lane_moves_on(self, peak, key, s, step, before.lane(s), walk.lane(s))
+      }
     }
 
+    prove every s in 0..max_stretches { @is_on_course(key, s, step + 1, walk.lane(s)) }
     for stretch in 0..stretch_count {
+      invariant @has_answers(peak, answers, step, stretch)
+
+      prove @has_found(peak, stretch * length + step, walk.lane(stretch))
       blocks.prefetch(Int(walk.places[stretch]))
       answers[stretch * length + step] = Line {
         wavelength: shortest + Int(walk.offsets[stretch]),
@@ -319,6 +414,16 @@ pub simd fn Compact.nearest(self, peak: Int) -> List<Line?> {
   }
 
   answers.truncate(@catalogue_count)
-  for depth in @empty_catalogues { answers[depth] = none }
+  for done, depth in @empty_catalogues {
+    invariant answers.size == @catalogue_count
+    invariant every d in 0..answers.size {
+      if not @catalogues()[d].is_empty() or @empty_catalogues[..done].has(d) {
+        is_answer(@catalogues()[d], peak, answers[d])
+      }
+    }
+
+    answers[depth] = none
+  }
+
   answers
 }

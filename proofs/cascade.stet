@@ -258,8 +258,27 @@ pub proof fn step_finds_block<E: Encoding>(
   merged.rank_picks_block(link.level, link.sample, peak, number)
 }
 
-// Whether the answers are right for the first `step` levels of each stretch, and for one more level
-// in the first `ahead` stretches.
+// A lane with no stretch starts each step at block 0, whose level borrows nothing.
+pub proof fn idle_lane_stays<E: Encoding>(cascade: Cascade<E>, stretch: Int, step: Int) {
+  spec level = cascade.level(cascade.level_count() - 1)
+
+  require cascade.stretch_count <= stretch < max_stretches, 0 <= step < cascade.stretch_length()
+
+  claim cascade.level_starts[step][stretch].value() == 0
+  claim if cascade.stretch_count > 0 {
+    cascade.blocks.size > 0
+      and level.borrowed.is_empty()
+      and cascade.encoding.is_stored(cascade.blocks[0], level, 0)
+  }
+
+  prove stretch * cascade.stretch_length() + step >= cascade.links.size
+  if cascade.links.last() is some(link) {
+    prove is_placed(link, cascade.blocks, cascade.encoding) and link.start == 0
+  }
+}
+
+// Whether a level is among the first `step` of its stretch, or is the next in one of the first
+// `ahead` stretches.
 pub spec fn is_done(depth: Int, length: Int, step: Int, ahead: Int) -> Bool {
   require length > 0
 

@@ -1,4 +1,4 @@
-// What the words of a packed block mean.
+// What the words of a packed block mean, and why each step of a query is right.
 
 part of compact
 
@@ -66,4 +66,234 @@ proof fn packed_words_are_in_order(words: [u32; 8], level: Level<u32>, number: I
     key_gives_next_offset(level, first + slot, shortest)
     prove offset_at(level, first, shortest) <= offset_at(level, first + slot, shortest)
   }
+}
+
+// Searching a packed block finds the right entry, and that entry's bridge and line.
+proof fn packed_search(
+  block: PackedBlock,
+  level: Level<u32>,
+  number: Int,
+  shortest: Int,
+  key: u32,
+) {
+  spec stop = level.slot_for(key, number, 0)
+  spec first = number * block_size
+
+  require can_store(level, Packing { shortest }), level.stops_in(key, number)
+  require is_packed(block.words, level, number, shortest)
+
+  claim block.slot(key) == stop
+  claim block.next_block(block.slot(key)) == level.borrowed_before(first + stop)
+  claim block.offset(key) == offset_at(level, first + stop, shortest)
+
+  merged.search_stops_in_block(level, key, number)
+  prove every slot in 0..key_count { (block.words[slot] < key) == (slot < stop) }
+  prove block.slot(key) == stop by { cases stop }
+  packed_bridge(block, level, number, shortest, u32(stop))
+
+  offsets = range_list(0, block_size).map(slot => offset_at(level, first + slot, shortest))
+  prove every slot in 0..key_count {
+    offsets[slot + 1]
+      == if leads_on(block.words[7], slot) {
+        block.words[slot] - offsets[slot]
+      } else {
+        offsets[slot]
+      }
+  } by {
+    key_gives_next_offset(level, first + slot, shortest)
+  }
+
+  passes_follow_offsets(block, key, stop, offsets)
+}
+
+proof fn packed_bridge(
+  block: PackedBlock,
+  level: Level<u32>,
+  number: Int,
+  shortest: Int,
+  slot: u32,
+) {
+  require is_packed(block.words, level, number, shortest), number >= 0, slot <= key_count
+  claim block.next_block(slot) == level.borrowed_before(number * block_size + slot)
+
+  merged.bits_count_borrowed(level, number, block.words[7], slot)
+  bits.count_ones_adds_bits(block.words[7], slot)
+}
+
+proof fn passes_follow_offsets(block: PackedBlock, key: u32, stop: Int, offsets: [Int]) {
+  require 0 <= stop <= key_count, offsets.size == block_size, offsets[0] == block.words[6]
+  require every slot in 0..key_count { (block.words[slot] < key) == (slot < stop) }
+  require every slot in 0..key_count {
+    offsets[slot + 1]
+      == if leads_on(block.words[7], slot) {
+        block.words[slot] - offsets[slot]
+      } else {
+        offsets[slot]
+      }
+  }
+
+  claim block.offset(key) == offsets[stop] by { cases stop }
+}
+
+spec fn are_the_empty_ones(depths: [Size], catalogues: [List<Int>]) -> Bool {
+  (every depth in depths { depth < catalogues.size and catalogues[depth].is_empty() })
+    and every depth in 0..catalogues.size {
+      if catalogues[depth].is_empty() {
+        any each in depths { each == depth }
+      }
+    }
+}
+
+// One stretch's part of a Walk.
+data Lane { number: Number, place: u32, offset: u32, position: i32 }
+
+spec fn Walk.lane(self, stretch: Int) -> Lane {
+  require 0 <= stretch < max_stretches
+
+  Lane {
+    number: @numbers[stretch],
+    place: @places[stretch],
+    offset: @offsets[stretch],
+    position: @positions[stretch],
+  }
+}
+
+// Whether this is what a lane holds once it has searched its block.
+spec fn Lane.follows(self, before: Lane, blocks: [PackedBlock], key: u32, next_start: Int) -> Bool {
+  opaque
+
+  block = blocks.get(before.place) else return false
+  @number == block.next_block(block.slot(key))
+    and @place == next_start + @number
+    and @offset == block.offset(key)
+    and @position == Int(before.number) * block_size + block.slot(key) - @number
+}
+
+// Whether a lane is at the block that it has to search in this step.
+spec fn Compact.is_on_course(self, key: u32, stretch: Int, step: Int, lane: Lane) -> Bool {
+  opaque
+
+  require 0 <= stretch < max_stretches, step >= 0
+
+  length = @cascade.stretch_length()
+  if stretch >= @cascade.stretch_count { return lane.place == 0 }
+  step >= length
+    or (@cascade.leads_to(key, stretch * length + step, lane.number)
+      and lane.place == @cascade.level_starts[step][stretch] + lane.number)
+}
+
+// Whether a lane holds the answer for the level at this depth.
+spec fn Compact.has_found(self, peak: Int, depth: Int, lane: Lane) -> Bool {
+  opaque
+
+  wavelengths = catalogue_at(@catalogues(), depth)
+  position = Int(lane.position)
+  position >= 0
+    and (wavelengths.is_empty()
+      or (wavelengths.get(position) == @shortest + Int(lane.offset)
+        and is_nearest(wavelengths, peak, position)))
+}
+
+// The empty catalogues are left out, since their answers are put right afterward.
+spec fn Compact.has_answers(self, peak: Int, answers: [Line?], step: Int, ahead: Int) -> Bool {
+  answers.size == @cascade.level_count() and every depth in 0..@catalogue_count {
+    if not @catalogues()[depth].is_empty()
+        and is_done(depth, @cascade.stretch_length(), step, ahead) {
+      is_answer(@catalogues()[depth], peak, answers[depth])
+    }
+  }
+}
+
+proof fn lane_sets_out(compact: Compact, key: u32, stretch: Int, lane: Lane) {
+  spec cascade = compact.cascade
+
+  require 0 <= stretch < max_stretches, lane.number == rank_in(cascade.top.samples, stretch, key)
+  require lane.place == cascade.level_starts[0][stretch] + lane.number
+
+  claim compact.is_on_course(key, stretch, 0, lane)
+
+  top_leads_to_stretches(cascade, key)
+  if stretch >= cascade.stretch_count { idle_lane_stays(cascade, stretch, 0) }
+}
+
+proof fn lane_has_a_block(compact: Compact, key: u32, stretch: Int, step: Int, lane: Lane) {
+  spec cascade = compact.cascade
+
+  require 0 <= stretch < max_stretches, 0 <= step < cascade.stretch_length()
+  require cascade.stretch_count > 0, compact.is_on_course(key, stretch, step, lane)
+
+  claim lane.place < cascade.blocks.size
+
+  if stretch < cascade.stretch_count { step_finds_block(cascade, key, stretch, step, lane.number) }
+}
+
+// One step of a walk finds its level's answer, and the next level's block.
+proof fn lane_moves_on(
+  compact: Compact,
+  peak: Int,
+  key: u32,
+  stretch: Int,
+  step: Int,
+  before: Lane,
+  lane: Lane,
+) {
+  spec cascade = compact.cascade
+  spec depth = stretch * cascade.stretch_length() + step
+  spec next_step = min(step + 1, cascade.stretch_length() - 1)
+
+  require 0 <= stretch < max_stretches,
+    0 <= step < cascade.stretch_length(),
+    cascade.stretch_count > 0
+  require key == 2 * (min(max(peak, compact.shortest), compact.longest) - compact.shortest)
+  require compact.is_on_course(key, stretch, step, before)
+  require lane.follows(before, cascade.blocks, key, cascade.level_starts[next_step][stretch])
+
+  claim compact.is_on_course(key, stretch, step + 1, lane)
+  claim stretch >= cascade.stretch_count or compact.has_found(peak, depth, lane)
+
+  lane_has_a_block(compact, key, stretch, step, before)
+  block = cascade.blocks[before.place]
+  unfold compact.is_on_course(key, stretch, step, before)
+  unfold lane.follows(before, cascade.blocks, key, cascade.level_starts[next_step][stretch])
+  if stretch >= cascade.stretch_count {
+    idle_lane_stays(cascade, stretch, next_step)
+    packed_bridge(
+      block,
+      cascade.level(cascade.level_count() - 1),
+      0,
+      compact.shortest,
+      block.slot(key),
+    )
+    return
+  }
+
+  level = cascade.level(depth)
+  entry = Int(before.number) * block_size + level.slot_for(key, before.number, 0)
+  step_finds_block(cascade, key, stretch, step, before.number)
+  packed_search(block, level, before.number, compact.shortest, key)
+  merged.search_stops_in_block(level, key, before.number)
+  merged.bridges_are_ranks(level, key, entry)
+  prove lane.number == level.borrowed_before(entry) and lane.position == level.own_before(entry)
+  if not level.wavelengths.is_empty() {
+    rank_is_nearest(level, compact.shortest, compact.longest, peak, key, lane.position)
+  }
+}
+
+// A peak that's beyond all the lines gets the same answers when it's moved to the last of them.
+proof fn rank_is_nearest(
+  level: Level<u32>,
+  shortest: Int,
+  longest: Int,
+  peak: Int,
+  key: u32,
+  position: Int,
+) {
+  require can_store(level, Packing { shortest }), keys.is_rank(level.own, key, position)
+  require level.wavelengths.last() is some(last) and last <= longest
+  require key == 2 * (min(max(peak, shortest), longest) - shortest)
+  claim is_nearest(level.wavelengths, peak, position)
+
+  keys.nothing_lies_between(level.wavelengths, position)
+  if position > 0 { keys.nothing_lies_between(level.wavelengths, position - 1) }
+  keys.first_to_reach_is_nearest(level.wavelengths, peak, position)
 }

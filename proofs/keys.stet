@@ -55,7 +55,7 @@ pub spec fn next_longer(wavelengths: [Int], i: Int) -> Int {
   }
 }
 
-proof fn nothing_lies_between(wavelengths: [Int], i: Int) {
+pub proof fn nothing_lies_between(wavelengths: [Int], i: Int) {
   require is_ascending(wavelengths), 0 <= i < wavelengths.size
   decreases wavelengths.size - i
   claim wavelengths[i] <= next_longer(wavelengths, i) <= wavelengths[wavelengths.size - 1]
