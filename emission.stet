@@ -5,10 +5,10 @@
 
 pub module
 
-import ./compact { Compact }
-import ./line
+import ./compact { Compact, are_ordinary }
+import ./line { are_answers, line_count }
 import ./proofs/keys { is_ascending, sorted_is_ascending }
-import ./wide { Wide }
+import ./wide { Wide, too_many_lines }
 
 // An emission line: its `wavelength`, and its `position` in its catalogue, counting from 0. If the
 // wavelength is repeated there, that's the position of the first.
@@ -29,11 +29,37 @@ pub type Index { layout: Layout }
 // Both layouts give the same answers. The compact one is faster and smaller, where it fits.
 type Layout = compact(Compact) | wide(Wide)
 
+// The catalogues that an index was built from.
+pub spec fn Index.catalogues(self) -> [List<Int>] {
+  match @layout {
+    :compact(compact) => compact.catalogues()
+    :wide(wide) => wide.catalogues
+  }
+}
+
+// How many numbers an index's lists hold, each of four or eight bytes.
+spec fn Index.numbers_kept(self) -> Int {
+  match @layout {
+    :compact(compact) => compact.numbers_kept()
+    :wide(wide) => wide.numbers_kept()
+  }
+}
+
 // Builds an index in time proportional to the number of lines and catalogues. Each catalogue lists
 // its wavelengths from shortest to longest, and may be empty or have repeats.
 pub fn Index.new(catalogues: [List<Int>]) -> Index fails Unsorted {
   claim succeeds == every wavelengths in catalogues { wavelengths.is_sorted() }
   claim if fails unsorted { is_first_disorder(catalogues, unsorted) }
+  claim if succeeds { result.catalogues() == catalogues }
+  claim if succeeds and are_ordinary(catalogues) { result.layout is :compact(_) }
+
+  // It keeps at most 3.2 numbers for each line, 12 for each catalogue, and 900 more.
+  claim if succeeds {
+    10 * result.numbers_kept() <= 32 * line_count(catalogues) + 120 * catalogues.size + 9000
+  }
+
+  claim never panics except [too_many_lines]
+  claim terminates
 
   check_sorted(catalogues)
   prove every list in catalogues { is_ascending(list) } by { sorted_is_ascending(list) }
@@ -64,6 +90,10 @@ fn check_sorted(catalogues: [List<Int>]) fails Unsorted {
 // Returns the line nearest the peak in each catalogue, in the catalogues' order. A tie goes to the
 // shorter wavelength, and an empty catalogue gives none.
 pub fn Index.nearest(self, peak: Int) -> List<Line?> {
+  claim are_answers(@catalogues(), peak, result)
+  claim never panics
+  claim terminates
+
   match @layout {
     :compact(compact) => compact.nearest(peak)
     :wide(wide) => wide.nearest(peak)

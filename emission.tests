@@ -71,6 +71,14 @@ test "any catalogues give the answers of a search and of a scan" (
   }
 }
 
+test "wavelengths that are close together give the answers of a scan" (
+  lists: List<List<i8>>,
+  peak: i8,
+) {
+  catalogues = lists.map(list => list.map(wavelength => Int(wavelength)).sorted())
+  expect Index(catalogues).nearest(peak) == catalogues.map(wavelengths => scan(wavelengths, peak))
+}
+
 const extremes = [Int.min_value(), Int.min_value() + 1, -1, 0, Int.max_value() - 1, Int.max_value()]
 
 fn chosen_extremes(bits: Int) -> List<Int> {

@@ -1,23 +1,23 @@
-// What a caller can rely on, from building an index through to asking it. The index doesn't keep
-// the catalogues as they were given, so these claims go on a function that makes both calls.
+// What a caller can rely on, from building an index through to asking it. These are worded apart
+// from line.stet's `is_answer`, so that a slip in that definition would show.
 
 import ./emission { Index, Line }
 
 pub fn build_and_ask(catalogues: [List<Int>], peak: Int) -> List<Line?> {
   claim succeeds == every wavelengths in catalogues { wavelengths.is_sorted() }
-  tested claim if succeeds { result.size == catalogues.size }
-  tested claim if succeeds {
+  claim if succeeds { result.size == catalogues.size }
+  claim if succeeds {
     every depth, wavelengths in catalogues { (result[depth] is none) == wavelengths.is_empty() }
   }
 
   // A substance is never credited with another's line.
-  tested claim if succeeds {
+  claim if succeeds {
     every depth, wavelengths in catalogues {
       if result[depth] is some(line) { is_first_of(wavelengths, line) }
     }
   }
 
-  tested claim if succeeds {
+  claim if succeeds {
     every depth, wavelengths in catalogues {
       if result[depth] is some(line) {
         every other in wavelengths {
