@@ -306,6 +306,7 @@ inline fn Walk.advance(
 ) {
   require 0 <= first <= max_stretches - lane_count
   proved require every s in first..first + lane_count { @places[s] < blocks.size }
+  claim PackedBlock.slot.calls.size <= lane_count
   claim every s in 0..max_stretches {
     if first <= s < first + lane_count {
       @lane(s).follows((old self).lane(s), blocks, key, next_starts[s])
@@ -340,6 +341,8 @@ inline fn Walk.advance(
 
 pub simd fn Compact.nearest(self, peak: Int) -> List<Line?> {
   claim are_answers(@catalogues(), peak, result)
+  claim top.find_page.calls.size == 1 and top.probe.calls.size <= top.max_probes
+  claim PackedBlock.slot.calls.size <= @catalogues().size + 64
   claim never panics
 
   // A peak beyond all the lines has the same answers as one at the last of them.
@@ -371,6 +374,7 @@ pub simd fn Compact.nearest(self, peak: Int) -> List<Line?> {
   for step in 0..length {
     invariant every s in 0..max_stretches { @is_on_course(key, s, step, walk.lane(s)) }
     invariant @has_answers(peak, answers, step, 0)
+    invariant PackedBlock.slot.calls.size <= step * max_stretches
 
     // There's nothing after the last step, so any starts will do for it.
     next_starts = @cascade.level_starts[min(step + 1, length - 1)]
@@ -382,6 +386,8 @@ pub simd fn Compact.nearest(self, peak: Int) -> List<Line?> {
       invariant every s in 0..min(group * lane_count, stretch_count) {
         @has_found(peak, s * length + step, walk.lane(s))
       }
+
+      invariant PackedBlock.slot.calls.size <= step * max_stretches + group * lane_count
 
       if group * lane_count >= stretch_count { break }
       spec before = walk

@@ -6,8 +6,10 @@
 pub module
 
 import ./compact { Compact, are_ordinary }
+import ./level
 import ./line { are_answers, line_count }
 import ./proofs/keys { is_ascending, sorted_is_ascending }
+import ./top
 import ./wide { Wide, too_many_lines }
 
 // An emission line: its `wavelength`, and its `position` in its catalogue, counting from 0. If the
@@ -91,6 +93,13 @@ fn check_sorted(catalogues: [List<Int>]) fails Unsorted {
 // shorter wavelength, and an empty catalogue gives none.
 pub fn Index.nearest(self, peak: Int) -> List<Line?> {
   claim are_answers(@catalogues(), peak, result)
+
+  // It makes one binary search, and then searches one block for each catalogue, and at most 64
+  // more.
+  claim top.find_page.calls.size == 1 and top.probe.calls.size <= 49
+  claim compact.PackedBlock.slot.calls.size + level.Block.bridges.calls.size
+    <= @catalogues().size + 64
+
   claim never panics
   claim terminates
 

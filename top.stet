@@ -14,6 +14,9 @@ import ./proofs/keys { is_ascending, is_rank }
 
 pub const max_stretches = 64
 
+// A binary search of the longest list that there can be takes this many comparisons.
+pub const max_probes = 49
+
 // As in a level, a count for the page and a bit for each entry hold all the bridges.
 const page_size = 32
 
@@ -164,6 +167,8 @@ pub inline fn Top.each_bridge(self, peak: W, visit: fn(Int, N, InPage)) {
 // Returns the number of the peak's page, and a bit for each of its entries that's below the peak.
 inline fn Top.search(self, peak: W) -> (Int, u32) {
   claim 0 <= result.0 < @pages.size
+  claim find_page.calls.size == 1
+  claim probe.calls.size <= max_probes
   claim every stretch in 0..max_stretches {
     page = @pages[result.0]
     page.earlier[stretch].value() + (page.sampled[stretch] & result.1).count_ones()
@@ -172,7 +177,8 @@ inline fn Top.search(self, peak: W) -> (Int, u32) {
 
   claim never panics
 
-  number = @last_keys.partition_point(key => key < peak)
+  prove is_ascending(@last_keys) by { unfold is_merge_of(@entries, @samples) }
+  number = find_page(@last_keys, peak)
   page = @pages[number]
   below = masks.bitmask_x32(slot => page.keys[slot] < peak)
   prove every slot in 0..page_size { has_bit32(below, slot) == (page.keys[slot] < peak) }
@@ -187,6 +193,34 @@ inline fn Top.search(self, peak: W) -> (Int, u32) {
 
   (number, below)
 }
+
+// Returns how many of the keys are below the peak. It's `partition_point`, written out so that the
+// limit on its comparisons can be proved.
+inline fn find_page<W: Word>(last_keys: [W], peak: W) -> Int {
+  proved require is_ascending(last_keys)
+  claim is_rank(last_keys, peak, result)
+  claim probe.calls.size <= max_probes
+  claim never panics
+  claim terminates
+
+  var low = 0, size = last_keys.size
+  while size > 0 {
+    invariant 0 <= low <= low + size <= last_keys.size
+    invariant low == 0 or last_keys[low - 1] < peak
+    invariant low + size == last_keys.size or peak <= last_keys[low + size]
+    invariant probe.calls.size <= max_probes and size < 1 << (max_probes - probe.calls.size)
+
+    // The number of passes doesn't depend on the peak, so no branch is mispredicted.
+    half = size >> 1
+    low += if probe(last_keys[low + half], peak) { size - half } else { 0 }
+    size = half
+  }
+
+  low
+}
+
+// One comparison of the binary search. It has a name so that claims can count them.
+inline fn probe<W: Word>(key: W, peak: W) -> Bool { key < peak }
 
 // How many keys of a stretch's sample are below the peak.
 pub spec fn rank_in<W: Word>(samples: [List<W>], stretch: Int, peak: W) -> Int {

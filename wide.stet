@@ -75,6 +75,8 @@ spec fn is_as_near(wavelength: Int, other: Int, peak: Int) -> Bool {
 
 pub simd fn Wide.nearest(self, peak: Int) -> List<Line?> {
   claim are_answers(@catalogues, peak, result)
+  claim top.find_page.calls.size == 1 and top.probe.calls.size <= top.max_probes
+  claim Block.bridges.calls.size <= @catalogues.size + 64
   claim never panics
 
   length = @cascade.stretch_length()
@@ -93,6 +95,7 @@ pub simd fn Wide.nearest(self, peak: Int) -> List<Line?> {
     }
 
     invariant @has_answers(peak, answers, step, 0)
+    invariant Block.bridges.calls.size <= step * max_stretches
 
     // Each loop is short, so that many of its loads from memory are under way at once.
     for stretch in 0..@cascade.stretch_count {
@@ -107,6 +110,7 @@ pub simd fn Wide.nearest(self, peak: Int) -> List<Line?> {
 
       invariant every s in 0..stretch { @cascade.leads_to(peak, s * length + step + 1, numbers[s]) }
       invariant every s in 0..stretch { @is_position(peak, s * length + step, positions[s]) }
+      invariant Block.bridges.calls.size <= step * max_stretches + stretch
 
       proof bridges_lead_on(self, peak, stretch, step, numbers[stretch])
       bridges = @cascade.blocks[starts[stretch] + numbers[stretch]].bridges(numbers[stretch], peak)
