@@ -11,8 +11,8 @@ import ./cascade {
 }
 import ./level { Block, Counter, Encoding, block_size, key_count, stored_slots }
 import ./line { Line, are_answers, is_answer, is_nearest, line_count }
-import ./proofs/keys { are_ascending }
 import ./proofs/bits { ones_below }
+import ./proofs/keys { are_ascending }
 import ./proofs/merged { Level, can_store }
 import ./top { max_stretches, rank_in }
 
@@ -115,8 +115,6 @@ fn find_empty(catalogues: [List<Int>]) -> List<Size> {
 
   var depths = List<Size>()
   for depth, wavelengths in catalogues {
-    invariant are_the_empty_ones(depths, catalogues[..depth]) and depths.size <= depth
-
     if wavelengths.is_empty() { depths.push(depth) }
   }
 
@@ -194,8 +192,6 @@ inline fn pack(
   bridges = pack_bridges(block.borrowed_before, leading, block.borrowed)
   keys = block.keys
   words = [keys[0], keys[1], keys[2], keys[3], keys[4], keys[5], first, bridges]
-  prove every slot in 0..key_count { words[slot] == keys[slot] }
-  prove is_packed(words, level, number, shortest)
   proof packed_words_are_in_order(words, level, number, shortest)
   PackedBlock { words }
 }
@@ -217,24 +213,14 @@ inline fn leading_slots(lines: [Int], borrowed: u32) -> u32 {
   claim never panics
 
   if lines.size >= block_size and has_no_repeats(lines[..block_size]) {
-    prove every i in 0..key_count { lines[i] < lines[i + 1] }
-    prove every k in 0..key_count {
-      has_bit32(~borrowed & stored_slots, k) != has_bit32(borrowed, k)
-    }
-
     return ~borrowed & stored_slots
   }
 
   var leading = u32(0), position = 0
   for slot in 0..key_count {
     invariant position == min(slot - ones_below(borrowed, slot), max(lines.size - 1, 0))
-    invariant leading <= stored_slots
-    invariant every k in 0..key_count {
-      has_bit32(leading, k) == (k < slot and is_leading(lines, borrowed, k))
-    }
 
     if ((borrowed >> slot) & 1) == 0 and position + 1 < lines.size {
-      proof bits.setting_a_bit(leading, slot, lines[position] != lines[position + 1])
       leading |= u32(lines[position] != lines[position + 1]) << slot
       position += 1
     }

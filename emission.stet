@@ -8,7 +8,6 @@ pub module
 import ./compact { Compact, are_ordinary }
 import ./level
 import ./line { are_answers, line_count }
-import ./proofs/keys { is_ascending, sorted_is_ascending }
 import ./top
 import ./wide { Wide, too_many_lines }
 
@@ -64,7 +63,6 @@ pub fn Index.new(catalogues: [List<Int>]) -> Index fails Unsorted {
   claim terminates
 
   check_sorted(catalogues)
-  prove every list in catalogues { is_ascending(list) } by { sorted_is_ascending(list) }
   if Compact.new(catalogues) is some(compact) { return Index { layout: :compact(compact) } }
   Index { layout: :wide(Wide(catalogues)) }
 }

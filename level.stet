@@ -9,8 +9,7 @@
 // the sample that the level before borrows. So if n entries of that sample are below a peak, the
 // first entry that isn't below it is in block n, and six comparisons find it.
 
-import ./proofs/bits { count_ones_adds_bits }
-import ./proofs/keys { are_keys, can_encode, double_reach, has_keys, is_rank, keys_can_be_merged }
+import ./proofs/keys { are_keys, can_encode, double_reach, has_keys, keys_can_be_merged }
 import ./proofs/merged { Level, can_store }
 
 pub const block_size = 7
@@ -129,32 +128,6 @@ pub inline fn Block.bridges<W: Word>(self, number: Int, peak: W) -> Bridges {
   Bridges { position: number * block_size + below.count_ones() - next_block, next_block }
 }
 
-// A block's bridges are the peak's ranks in the two lists that were merged.
-pub proof fn block_gives_ranks(level: Level<Int>, number: Size, block: Block<Int>, peak: Int) {
-  require level.is_valid(), level.stops_in(peak, number), level.has_block(number, block)
-  claim is_rank(level.own, peak, block.bridges(number, peak).position)
-  claim is_rank(level.borrowed, peak, block.bridges(number, peak).next_block)
-
-  slot = level.slot_for(peak, number, 0)
-  merged.search_stops_in_block(level, peak, number)
-  merged.bridges_are_ranks(level, peak, number * block_size + slot)
-  merged.bits_count_borrowed(level, number, block.borrowed, slot)
-  count_ones_adds_bits(block.borrowed, slot)
-  bridges_at_slot(block, number, peak, slot)
-}
-
-proof fn bridges_at_slot(block: Block<Int>, number: Size, peak: Int, slot: Int) {
-  spec bridges = block.bridges(number, peak)
-
-  require 0 <= slot <= key_count, every k in 0..key_count { (block.keys[k] < peak) == (k < slot) }
-
-  claim bridges.next_block
-        == block.borrowed_before + bits.low_bits(block.borrowed, slot).count_ones()
-      and bridges.position == number * block_size + slot - bridges.next_block by {
-    cases slot
-  }
-}
-
 // Returns the keys of a sorted catalogue's lines.
 pub inline fn keys_of<E: Encoding>(wavelengths: [Int], encoding: E) -> List<E.Key> {
   proved require can_encode(wavelengths, encoding)
@@ -213,9 +186,9 @@ pub inline fn merge<E: Encoding>(
     invariant own_count + borrowed_count == number * block_size
     invariant 0 <= borrowed_count <= next_sample.size
     invariant borrowed_count == level.borrowed_before(number * block_size)
-    invariant every i in 0..sample.size { sample[i] == level.key(i * block_size + key_count) }
     invariant blocks.size == start + number
-    invariant every i in 0..start { identical(blocks[i], (old blocks)[i]) }
+
+    // The blocks so far are those of the plain merge.
     invariant every i in start..blocks.size { encoding.is_stored(blocks[i], level, i - start) }
 
     spec first = number * block_size
@@ -227,7 +200,6 @@ pub inline fn merge<E: Encoding>(
         and run[key_count] <= next_borrowed {
       proof merged.run_is_own(level, first, block_size)
       block = Block.of(run, borrowed_before, 0)
-      prove level.has_block(number, block)
       blocks.push(encoding.store(wavelengths, number, block, proof_only(level)))
       sample.push(run[key_count])
       own_count += block_size
@@ -235,7 +207,6 @@ pub inline fn merge<E: Encoding>(
     }
 
     var keys = [E.Key.padding(); block_size], borrowed = u32(0)
-    proof zero_has_no_bits()
     for slot in 0..block_size {
       invariant own_count + borrowed_count == number * block_size + slot
       invariant borrowed_count == level.borrowed_before(first + slot)
@@ -247,10 +218,7 @@ pub inline fn merge<E: Encoding>(
       own_key = own.get(own_count) else E.Key.padding()
       borrowed_key = next_sample.get(borrowed_count) else E.Key.padding()
       is_borrowed = borrowed_key < own_key
-      prove is_borrowed == level.is_borrowed(first + slot)
       keys[slot] = min(own_key, borrowed_key)
-      prove keys[slot] == level.key(first + slot)
-      proof bits.setting_a_bit(borrowed, slot, is_borrowed)
       borrowed |= u32(is_borrowed) << slot
       borrowed_count += Int(is_borrowed)
       own_count += Int(not is_borrowed)
@@ -258,7 +226,6 @@ pub inline fn merge<E: Encoding>(
 
     if number < full_count { sample.push(keys[key_count]) }
     block = Block.of(keys, borrowed_before, borrowed)
-    prove level.has_block(number, block)
     blocks.push(encoding.store(wavelengths, number, block, proof_only(level)))
   }
 

@@ -68,8 +68,6 @@ pub inline fn Top.new(samples: [List<W>]) -> Top<W, N> {
 
   prove every n in 0..full_count {
     pages[n].keys[page_size - 1] == key_at(entries, (n + 1) * page_size - 1)
-  } by {
-    unfold is_page(pages[n], entries, n)
   }
 
   Top {
@@ -90,11 +88,7 @@ inline fn merged_entries<W: Word>(samples: [List<W>]) -> List<(W, u8)> {
   var entries = List<(W, u8)>()
   entries.reserve_exact(samples.sum(sample => sample.size))
   for stretch, sample in samples {
-    invariant entries.size == samples[..stretch].sum(earlier => earlier.size)
-    invariant has_samples(entries, samples, stretch)
-
     spec before = entries
-    prove samples[..stretch + 1].sum(each => each.size) <= samples.sum(each => each.size)
     for done, key in sample {
       invariant entries == before + sample[..done].map(each => (each, u8(stretch)))
 
@@ -104,9 +98,7 @@ inline fn merged_entries<W: Word>(samples: [List<W>]) -> List<(W, u8)> {
     proof adding_a_sample(before, entries, samples, stretch)
   }
 
-  spec unsorted = entries
   entries.sort_by_int(((key, _)) => key.int())
-  proof sorting_keeps_samples(unsorted, entries, samples)
   entries
 }
 
@@ -129,26 +121,11 @@ inline fn next_page<W: Word, N: Counter>(
   var page = Page { keys: [W.padding(); page_size], earlier, sampled: [0; max_stretches] }
   for slot, (key, stretch) in entries.chunk_up_to(number, page_size) {
     invariant has_counts(counts, earlier, entries, first + slot)
-    invariant identical(page.earlier, old earlier)
-    invariant every k in 0..page_size {
-      page.keys[k] == if k < slot { entries[first + k].0 } else { W.padding() }
-    }
 
-    invariant every each in 0..max_stretches {
-      marks(page.sampled[each], entries, each, first, slot)
-    }
-
-    spec sampled = page.sampled
-    prove entries[first + slot] == (key, stretch)
     page.keys[slot] = key
     page.sampled[Int(stretch)] |= u32(1) << slot
     counts[Int(stretch)] += 1
     earlier[Int(stretch)] = N.from_int(counts[Int(stretch)])
-    prove every each in 0..max_stretches {
-      marks(page.sampled[each], entries, each, first, slot + 1)
-    } by {
-      marking_a_slot(sampled[each], entries, each, first, slot)
-    }
   }
 
   page
@@ -177,13 +154,9 @@ inline fn Top.search(self, peak: W) -> (Int, u32) {
 
   claim never panics
 
-  prove is_ascending(@last_keys) by { unfold is_merge_of(@entries, @samples) }
   number = find_page(@last_keys, peak)
   page = @pages[number]
   below = masks.bitmask_x32(slot => page.keys[slot] < peak)
-  prove every slot in 0..page_size { has_bit32(below, slot) == (page.keys[slot] < peak) }
-  prove number == 0 or key_at(@entries, number * page_size - 1) < peak
-  prove peak <= key_at(@entries, (number + 1) * page_size - 1)
   prove every stretch in 0..max_stretches {
     page.earlier[stretch].value() + (page.sampled[stretch] & below).count_ones()
       == rank_in(@samples, stretch, peak)
@@ -205,9 +178,10 @@ inline fn find_page<W: Word>(last_keys: [W], peak: W) -> Int {
 
   var low = 0, size = last_keys.size
   while size > 0 {
+    // The rank is from `low` to `low + size`, and each comparison halves that.
     invariant 0 <= low <= low + size <= last_keys.size
-    invariant low == 0 or last_keys[low - 1] < peak
-    invariant low + size == last_keys.size or peak <= last_keys[low + size]
+      and (low == 0 or last_keys[low - 1] < peak)
+      and (low + size == last_keys.size or peak <= last_keys[low + size])
     invariant probe.calls.size <= max_probes and size < 1 << (max_probes - probe.calls.size)
 
     // The number of passes doesn't depend on the peak, so no branch is mispredicted.

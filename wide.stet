@@ -4,10 +4,10 @@
 part proofs/wide
 
 import ./cascade { Cascade, catalogue_at, is_done, step_finds_block, top_leads_to_stretches }
-import ./level { Block, Bridges, Encoding, block_gives_ranks }
+import ./level { Block, Encoding }
 import ./line { Line, are_answers, is_answer, is_nearest, line_count }
 import ./proofs/keys { are_ascending }
-import ./proofs/merged { Level }
+import ./proofs/merged { Level, block_gives_ranks }
 import ./top { max_stretches, rank_in }
 
 pub type Wide { cascade: Cascade<Unpacked>, pub readonly catalogues: List<List<Int>> }
@@ -104,10 +104,6 @@ pub simd fn Wide.nearest(self, peak: Int) -> List<Line?> {
     }
 
     for stretch in 0..@cascade.stretch_count {
-      invariant every s in stretch..@cascade.stretch_count {
-        @cascade.leads_to(peak, s * length + step, numbers[s])
-      }
-
       invariant every s in 0..stretch { @cascade.leads_to(peak, s * length + step + 1, numbers[s]) }
       invariant every s in 0..stretch { @is_position(peak, s * length + step, positions[s]) }
       invariant Block.bridges.calls.size <= step * max_stretches + stretch
@@ -126,7 +122,6 @@ pub simd fn Wide.nearest(self, peak: Int) -> List<Line?> {
       if @catalogues.get(depth) is some(wavelengths) and not wavelengths.is_empty() {
         position = positions[stretch]
         answers[depth] = Line { wavelength: wavelengths[position], position }
-        prove is_answer(wavelengths, peak, answers[depth])
       }
     }
   }

@@ -34,10 +34,3 @@ proof fn one_more_bit(word: u32, k: Int) {
     cases k
   }
 }
-
-pub proof fn setting_a_bit(word: u32, k: Int, is_set: Bool) {
-  require 0 <= k < 32
-  claim every j in 0..32 {
-    has_bit32(word | (u32(is_set) << k), j) == (has_bit32(word, j) or (is_set and j == k))
-  }
-}

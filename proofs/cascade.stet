@@ -46,17 +46,6 @@ spec fn is_placed<E: Encoding>(link: Link<E.Key>, blocks: [E.Stored], encoding: 
     and every i in link.start..end { encoding.is_stored(blocks[i], link.level, i - link.start) }
 }
 
-proof fn stays_placed<E: Encoding>(
-  link: Link<E.Key>,
-  before: [E.Stored],
-  blocks: [E.Stored],
-  encoding: E,
-) {
-  require is_placed(link, before, encoding), before.size <= blocks.size
-  require every i in 0..before.size { identical(blocks[i], before[i]) }
-  claim is_placed(link, blocks, encoding)
-}
-
 // Whether each level from `first` on is its catalogue, merged with the sample of the next.
 spec fn is_chain<E: Encoding>(
   links: [Link<E.Key>],
@@ -106,13 +95,7 @@ proof fn next_level_fits<E: Encoding>(
   require level.borrowed == sample_at(links, depth + 1)
   claim can_store(level, encoding) and blocks.size + level.full_count() < E.Count.limit
 
-  lines_add_up(catalogues, depth)
-  if links.get(depth + 1) is some(next) {
-    prove is_placed(next, blocks, encoding)
-    unfold is_placed(next, blocks, encoding)
-    prove next.level.wavelengths == catalogue_at(catalogues, depth + 1)
-    merged.sample_can_be_merged(next.level, next.sample)
-  }
+  if links.get(depth + 1) is some(next) { merged.sample_can_be_merged(next.level, next.sample) }
 }
 
 proof fn chain_grows<E: Encoding>(
@@ -134,9 +117,7 @@ proof fn chain_grows<E: Encoding>(
 
   lines_add_up(catalogues, depth)
   unfold is_placed(link, blocks, encoding)
-  prove every later in depth + 1..links.size { is_placed(links[later], blocks, encoding) } by {
-    stays_placed(links[later], before, blocks, encoding)
-  }
+  prove every later in depth + 1..links.size { is_placed(links[later], blocks, encoding) }
 }
 
 // Whether the table has the start of each level from `first` on, and 0 everywhere else.
@@ -176,17 +157,6 @@ proof fn starts_grow<W: Word, N: Counter>(
   }
 
   claim has_starts(starts, links.with_item_at(depth, link), depth)
-
-  depths_differ(starts.size, stretch, step)
-}
-
-pub proof fn depths_differ(length: Int, stretch: Int, step: Int) {
-  require 0 <= step < length
-  claim every row in 0..length {
-    every column in 0..max_stretches {
-      (column * length + row == stretch * length + step) == (row == step and column == stretch)
-    }
-  }
 }
 
 // The rest is what a query's proof needs.
@@ -215,12 +185,8 @@ pub proof fn top_leads_to_stretches<E: Encoding>(cascade: Cascade<E>, peak: E.Ke
     0 <= number <= 1 << 48 and cascade.leads_to(peak, stretch * cascade.stretch_length(), number)
   } by {
     if cascade.links.get(stretch * cascade.stretch_length()) is some(link) {
-      prove stretch < cascade.stretch_count
-      prove is_placed(link, cascade.blocks, cascade.encoding)
       merged.sample_can_be_merged(link.level, link.sample)
       keys.count_is_rank(link.sample, peak)
-    } else {
-      prove stretch >= cascade.stretch_count
     }
   }
 }
@@ -249,11 +215,7 @@ pub proof fn step_finds_block<E: Encoding>(
     cascade.leads_to(peak, depth + 1, next) == is_rank(level.borrowed, peak, next)
   }
 
-  prove 0 <= depth < cascade.links.size
   link = cascade.links[depth]
-  unfold cascade.level(depth)
-  prove is_placed(link, cascade.blocks, cascade.encoding)
-  unfold is_placed(link, cascade.blocks, cascade.encoding)
   prove cascade.level_starts[step][stretch].value() == link.start
   merged.rank_picks_block(link.level, link.sample, peak, number)
 }
@@ -269,11 +231,6 @@ pub proof fn idle_lane_stays<E: Encoding>(cascade: Cascade<E>, stretch: Int, ste
     cascade.blocks.size > 0
       and level.borrowed.is_empty()
       and cascade.encoding.is_stored(cascade.blocks[0], level, 0)
-  }
-
-  prove stretch * cascade.stretch_length() + step >= cascade.links.size
-  if cascade.links.last() is some(link) {
-    prove is_placed(link, cascade.blocks, cascade.encoding) and link.start == 0
   }
 }
 

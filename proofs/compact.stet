@@ -42,9 +42,6 @@ proof fn key_gives_next_offset(level: Level<u32>, entry: Int, shortest: Int) {
 
   claim next == if moves_on(level, entry) { level.key(entry) - offset } else { offset }
   claim 0 <= offset <= next
-
-  unfold level.key(entry)
-  prove level.own_before(entry + 1) == level.own_before(entry) + Int(not level.is_borrowed(entry))
 }
 
 // The rules on PackedBlock hold.
@@ -56,7 +53,6 @@ proof fn packed_words_are_in_order(words: [u32; 8], level: Level<u32>, number: I
   claim every slot in 0..key_count { not leads_on(words[7], slot) or words[6] <= words[slot] }
 
   first = number * block_size
-  unfold is_packed(words, level, number, shortest)
   prove every slot in 1..key_count { words[slot - 1] <= words[slot] } by {
     merged.keys_ascend(level, first + slot - 1, first + slot)
   }
@@ -64,7 +60,6 @@ proof fn packed_words_are_in_order(words: [u32; 8], level: Level<u32>, number: I
   prove every slot in 0..key_count { not leads_on(words[7], slot) or words[6] <= words[slot] } by {
     merged.bits_count_borrowed(level, number, words[7], slot)
     key_gives_next_offset(level, first + slot, shortest)
-    prove offset_at(level, first, shortest) <= offset_at(level, first + slot, shortest)
   }
 }
 
@@ -86,9 +81,6 @@ proof fn packed_search(
   claim block.next_block(block.slot(key)) == level.borrowed_before(first + stop)
   claim block.offset(key) == offset_at(level, first + stop, shortest)
 
-  merged.search_stops_in_block(level, key, number)
-  prove every slot in 0..key_count { (block.words[slot] < key) == (slot < stop) }
-  prove block.slot(key) == stop by { cases stop }
   packed_bridge(block, level, number, shortest, u32(stop))
 
   offsets = range_list(0, block_size).map(slot => offset_at(level, first + slot, shortest))
@@ -132,7 +124,7 @@ proof fn passes_follow_offsets(block: PackedBlock, key: u32, stop: Int, offsets:
       }
   }
 
-  claim block.offset(key) == offsets[stop] by { cases stop }
+  claim block.offset(key) == offsets[stop]
 }
 
 spec fn are_the_empty_ones(depths: [Size], catalogues: [List<Int>]) -> Bool {
@@ -213,7 +205,6 @@ proof fn lane_sets_out(compact: Compact, key: u32, stretch: Int, lane: Lane) {
   claim compact.is_on_course(key, stretch, 0, lane)
 
   top_leads_to_stretches(cascade, key)
-  if stretch >= cascade.stretch_count { idle_lane_stays(cascade, stretch, 0) }
 }
 
 proof fn lane_has_a_block(compact: Compact, key: u32, stretch: Int, step: Int, lane: Lane) {
@@ -223,8 +214,6 @@ proof fn lane_has_a_block(compact: Compact, key: u32, stretch: Int, step: Int, l
   require cascade.stretch_count > 0, compact.is_on_course(key, stretch, step, lane)
 
   claim lane.place < cascade.blocks.size
-
-  if stretch < cascade.stretch_count { step_finds_block(cascade, key, stretch, step, lane.number) }
 }
 
 // One step of a walk finds its level's answer, and the next level's block.
@@ -251,12 +240,11 @@ proof fn lane_moves_on(
   claim compact.is_on_course(key, stretch, step + 1, lane)
   claim stretch >= cascade.stretch_count or compact.has_found(peak, depth, lane)
 
-  lane_has_a_block(compact, key, stretch, step, before)
   block = cascade.blocks[before.place]
-  unfold compact.is_on_course(key, stretch, step, before)
-  unfold lane.follows(before, cascade.blocks, key, cascade.level_starts[next_step][stretch])
   if stretch >= cascade.stretch_count {
     idle_lane_stays(cascade, stretch, next_step)
+
+    // Block 0's bridges all lead to block 0 again.
     packed_bridge(
       block,
       cascade.level(cascade.level_count() - 1),
@@ -271,9 +259,7 @@ proof fn lane_moves_on(
   entry = Int(before.number) * block_size + level.slot_for(key, before.number, 0)
   step_finds_block(cascade, key, stretch, step, before.number)
   packed_search(block, level, before.number, compact.shortest, key)
-  merged.search_stops_in_block(level, key, before.number)
   merged.bridges_are_ranks(level, key, entry)
-  prove lane.number == level.borrowed_before(entry) and lane.position == level.own_before(entry)
   if not level.wavelengths.is_empty() {
     rank_is_nearest(level, compact.shortest, compact.longest, peak, key, lane.position)
   }
@@ -294,6 +280,7 @@ proof fn rank_is_nearest(
   claim is_nearest(level.wavelengths, peak, position)
 
   keys.nothing_lies_between(level.wavelengths, position)
-  if position > 0 { keys.nothing_lies_between(level.wavelengths, position - 1) }
+
+  // Every reach is between the two ends, so moving the peak doesn't take it past one.
   keys.first_to_reach_is_nearest(level.wavelengths, peak, position)
 }

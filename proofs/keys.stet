@@ -32,11 +32,6 @@ pub spec fn are_ascending(catalogues: [List<Int>]) -> Bool {
   every depth in 0..catalogues.size { is_ascending(catalogues[depth]) }
 }
 
-pub proof fn sorted_is_ascending(wavelengths: [Int]) {
-  require wavelengths.is_sorted()
-  claim is_ascending(wavelengths)
-}
-
 // Whether this is a catalogue that the encoding can make keys for.
 pub spec fn can_encode<E: Encoding>(wavelengths: [Int], encoding: E) -> Bool {
   is_ascending(wavelengths) and every i in 0..wavelengths.size { encoding.covers(wavelengths[i]) }
@@ -94,9 +89,7 @@ pub proof fn keys_can_be_merged<E: Encoding>(wavelengths: [Int], encoding: E, ke
   prove every j in 0..keys.size {
     every i in 0..j { keys[i] <= keys[j] }
   } by {
-    nothing_lies_between(wavelengths, i)
     nothing_lies_between(wavelengths, j)
-    prove double_reach(wavelengths, i) <= double_reach(wavelengths, j)
   }
 }
 
@@ -110,6 +103,4 @@ pub proof fn first_to_reach_is_nearest(wavelengths: [Int], peak: Int, position: 
   claim is_nearest(wavelengths, peak, position)
 
   nothing_lies_between(wavelengths, position)
-  prove position == 0 or wavelengths[position - 1] < wavelengths[position]
-  prove position == 0 or wavelengths[position - 1] + wavelengths[position] < 2 * peak
 }

@@ -2,7 +2,7 @@
 // on forever with padding. None of this is compiled.
 
 import ../level { Block, Encoding, Word, block_size, key_count }
-import ./bits { ones_below }
+import ./bits { count_ones_adds_bits, ones_below }
 import ./keys { are_keys, can_encode, has_keys, is_rank }
 
 pub spec fn padded<W: Word>(keys: [W], i: Int) -> W {
@@ -60,13 +60,7 @@ pub proof fn keys_ascend<W: Word>(level: Level<W>, first: Int, last: Int) {
   decreases last
   claim level.key(first) <= level.key(last)
 
-  if first < last {
-    keys_ascend(level, first, last - 1)
-    prove level.key(last - 1) <= level.key(last) by {
-      unfold level.key(last - 1)
-      unfold level.key(last)
-    }
-  }
+  if first < last { keys_ascend(level, first, last - 1) }
 }
 
 pub proof fn padding_comes_last<W: Word>(level: Level<W>, entry: Int) {
@@ -87,10 +81,6 @@ pub proof fn sample_can_be_merged<W: Word>(level: Level<W>, sample: [W]) {
     every i in 0..j { sample[i] <= sample[j] }
   } by {
     keys_ascend(level, i * block_size + key_count, j * block_size + key_count)
-  }
-
-  prove every i in 0..sample.size { sample[i] < W.padding() } by {
-    padding_comes_last(level, i * block_size + key_count)
   }
 }
 
@@ -130,10 +120,7 @@ proof fn earlier_keys_are_below<W: Word>(level: Level<W>, peak: W, entry: Int) {
   claim level.borrowed_before(entry) == 0
     or padded(level.borrowed, level.borrowed_before(entry) - 1) < peak
 
-  if entry > 0 {
-    if entry > 1 { keys_ascend(level, entry - 2, entry - 1) }
-    earlier_keys_are_below(level, peak, entry - 1)
-  }
+  if entry > 0 { earlier_keys_are_below(level, peak, entry - 1) }
 }
 
 // Whether a word's low bits say which of a block's entries are borrowed.
@@ -200,4 +187,28 @@ pub proof fn run_is_own<W: Word>(level: Level<W>, entry: Int, count: Int) {
   claim every k in 0..count { level.key(entry + k) == level.own[start + k] }
 
   if count > 0 { run_is_own(level, entry, count - 1) }
+}
+
+// A block's bridges are the peak's ranks in the two lists that were merged.
+pub proof fn block_gives_ranks(level: Level<Int>, number: Size, block: Block<Int>, peak: Int) {
+  require level.is_valid(), level.stops_in(peak, number), level.has_block(number, block)
+  claim is_rank(level.own, peak, block.bridges(number, peak).position)
+  claim is_rank(level.borrowed, peak, block.bridges(number, peak).next_block)
+
+  slot = level.slot_for(peak, number, 0)
+  search_stops_in_block(level, peak, number)
+  bridges_are_ranks(level, peak, number * block_size + slot)
+  bits_count_borrowed(level, number, block.borrowed, slot)
+  count_ones_adds_bits(block.borrowed, slot)
+  bridges_at_slot(block, number, peak, slot)
+}
+
+proof fn bridges_at_slot(block: Block<Int>, number: Size, peak: Int, slot: Int) {
+  spec bridges = block.bridges(number, peak)
+
+  require 0 <= slot <= key_count, every k in 0..key_count { (block.keys[k] < peak) == (k < slot) }
+
+  claim bridges.next_block
+      == block.borrowed_before + bits.low_bits(block.borrowed, slot).count_ones()
+    and bridges.position == number * block_size + slot - bridges.next_block
 }

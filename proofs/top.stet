@@ -49,39 +49,6 @@ proof fn adding_a_sample<W: Word>(
   require 0 <= added < samples.size <= max_stretches, has_samples(before, samples, added)
   require entries == before + samples[added].map(key => (key, u8(added)))
   claim has_samples(entries, samples, added + 1)
-
-  prove every stretch in 0..max_stretches {
-    every peak: W {
-      count_below(entries, stretch, peak)
-        == count_below(before, stretch, peak)
-          + if stretch == added { rank_in(samples, added, peak) } else { 0 }
-    }
-  } by {
-    counting_a_sample(before, samples[added], u8(added), stretch, peak)
-  }
-}
-
-proof fn counting_a_sample<W: Word>(
-  before: [(W, u8)],
-  sample: [W],
-  added: u8,
-  stretch: Int,
-  peak: W,
-) {
-  claim count_below(before + sample.map(key => (key, added)), stretch, peak)
-    == count_below(before, stretch, peak)
-      + if stretch == added { sample.count(key => key < peak) } else { 0 }
-}
-
-proof fn sorting_keeps_samples<W: Word>(before: [(W, u8)], entries: [(W, u8)], samples: [List<W>]) {
-  require is_permutation(entries, before), has_samples(before, samples, samples.size)
-  claim has_samples(entries, samples, samples.size)
-
-  prove every stretch in 0..max_stretches {
-    every peak: W {
-      count_below(entries, stretch, peak) == count_below(before, stretch, peak)
-    }
-  }
 }
 
 spec fn has_counts<W: Word, N: Counter>(
@@ -109,22 +76,6 @@ spec fn marks<W: Word>(
   every k in 0..page_size {
     has_bit32(word, k) == (k < count and is_from(entries, stretch, first + k))
   }
-}
-
-proof fn marking_a_slot<W: Word>(
-  word: u32,
-  entries: [(W, u8)],
-  stretch: Int,
-  first: Int,
-  slot: Int,
-) {
-  spec marked = if is_from(entries, stretch, first + slot) { word | (u32(1) << slot) } else { word }
-
-  require 0 <= slot < page_size, marks(word, entries, stretch, first, slot)
-
-  claim marks(marked, entries, stretch, first, slot + 1)
-
-  bits.setting_a_bit(word, slot, true)
 }
 
 spec fn is_page<W: Word, N: Counter>(page: Page<W, N>, entries: [(W, u8)], number: Int) -> Bool {
@@ -162,22 +113,11 @@ proof fn page_gives_rank<W: Word, N: Counter>(
   word = page.sampled[stretch] & below
   end = min(first + page_size, entries.size)
   unfold is_merge_of(entries, samples)
-  unfold is_page(page, entries, number)
-  prove marks(page.sampled[stretch], entries, stretch, first, page_size)
-  prove every k in 0..page_size {
-    has_bit32(word, k) == (has_bit32(page.sampled[stretch], k) and has_bit32(below, k))
-  }
-
-  prove every k in 0..page_size {
-    has_bit32(word, k)
-      == (is_from(entries, stretch, first + k) and key_at(entries, first + k) < peak)
-  }
 
   earlier_pages_count(entries, stretch, peak, first)
   slots_count(entries, stretch, peak, first, word, page_size)
   bits.count_ones_adds_bits(word, page_size)
   later_pages_count(entries, stretch, peak, end)
-  prove count_below(entries, stretch, peak) == rank_in(samples, stretch, peak)
 }
 
 proof fn earlier_pages_count<W: Word>(entries: [(W, u8)], stretch: Int, peak: W, end: Int) {
