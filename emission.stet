@@ -59,7 +59,9 @@ pub fn Index.new(catalogues: [List<Int>]) -> Index fails Unsorted {
     10 * result.numbers_kept() <= 32 * line_count(catalogues) + 120 * catalogues.size + 9000
   }
 
+  // It only panics on more lines than any machine can hold.
   claim never panics except [too_many_lines]
+  claim before too_many_lines() { line_count(catalogues) + catalogues.size > 1 << 47 }
   claim terminates
 
   check_sorted(catalogues)
