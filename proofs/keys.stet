@@ -3,7 +3,7 @@
 import ../level { Encoding, Word }
 import ../line { is_nearest }
 
-pub spec fn is_ascending<W: Word>(keys: [W]) -> Bool {
+pub spec fn is_ascending<W: Exact + Ordered>(keys: [W]) -> Bool {
   every j in 0..keys.size {
     every i in 0..j { keys[i] <= keys[j] }
   }
