@@ -86,26 +86,43 @@ compact layout and 5 in the wide one.
 
 ## What's proved, and what's tested
 
-These are proved, for every call that returns:
-- Catalogues are accepted exactly when all of them are sorted.
-- Each level passes on a seventh of its entries, rounded down, to the level before.
-- In the wide layout, the midpoint of two lines is the longest peak that's at least as near the
-  shorter one.
-
-The answers are only tested. laws.stet states their rules as tested claims:
+These are proved of `Index.new` and `Index.nearest`, for all catalogues and peaks, in both layouts.
+The claims are in emission.stet, and laws.stet says the first three again in other words.
 - There's one answer for each catalogue, and it's `none` exactly when that catalogue is empty.
 - An answer is always one of that catalogue's own lines, with the position of its first repeat.
 - It's the nearest line, and the shorter in a tie.
+- Catalogues are accepted exactly when all of them are sorted. Otherwise `Unsorted` names the first
+  line that's out of order.
+- Both calls end, and neither panics, unless `Index.new` is given over 2^47 lines and catalogues.
+  Running out of memory isn't covered.
+- A query makes one binary search, of at most 49 comparisons. It then searches at most as many
+  blocks as there are catalogues, and 64 more.
+- The index keeps at most 3.2 numbers for each line, 12 for each catalogue, and 900 more. That
+  counts the blocks, the top list, where each level starts, the list of empty catalogues, and the
+  wide layout's copy of the lines.
+- The compact layout is picked whenever the wavelengths are less than 2^31 apart and at least 2^32
+  below `Int`'s maximum, no catalogue has over 6 million lines, and there are at most 134 million
+  lines and catalogues together.
 
-It's also only tested that the index has at most one block for every six lines and one more for each
-level, which line `Unsorted` names, and that no call panics. The indexes and ranges that aren't
-proved are checked at run time.
+Where those proofs stop:
+- The one on a query's work counts the search's comparisons and the blocks. It wouldn't notice other
+  work that's added to a query. test/scaling.sh checks that the time for each catalogue hardly grows
+  with a thousand times the lines, or 32 times the catalogues.
+- The one on size counts the items of the lists that `numbers_kept` names, so a new field has to be
+  added there. It leaves out a list's spare room, and what's only used while building.
+- The time to build is only measured, as are the other times above. The bytes are worked out from
+  the layouts.
+
+The lemmas are in proofs/, and none of them is compiled. Read keys.stet first, for why a peak's rank
+among the midpoints is its answer, and then merged.stet, for why the bridges give that rank.
 
 The tests compare answers with a separate binary search and with a plain scan, on generated
 catalogues, uneven ones in both layouts, and the ends of `Int`'s range. They also compare the compact
-layout with the wide one. test/full_size.sh compares all 50 million of bench/main.stet's answers, and
-test/largest.sh checks catalogues on both sides of the compact layout's limit on their length. The
-times above are measured, and the bytes are worked out from the layouts.
+layout with the wide one. The other scripts in test/ are:
 
-The constant work for each catalogue isn't proved. It follows from the layout, since a query
-searches one block of each level, and the benchmarks time it.
+| Script | What it checks |
+|-|-|
+| full_size.sh | All 50 million of bench/main.stet's answers. |
+| largest.sh | Both sides of the compact layout's limit on a catalogue's length. |
+| most_lines.sh | Both sides of its limit on the total number of lines. This needs 4 GB of memory. |
+| importer.sh | That a program which adds this package can be proved. |
