@@ -97,6 +97,8 @@ The claims are in emission.stet, and laws.stet says the first three again in oth
   Running out of memory isn't covered.
 - A query makes one binary search, of at most 49 comparisons. It then searches at most as many
   blocks as there are catalogues, and 64 more.
+- However many lines there are, all of a query's work comes to at most 6 steps for each catalogue,
+  and 500 more. A step is roughly one pass of a loop.
 - The index keeps at most 3.2 numbers for each line, 12 for each catalogue, and 900 more. That
   counts the blocks, the top list, where each level starts, the list of empty catalogues, and the
   wide layout's copy of the lines.
@@ -105,9 +107,8 @@ The claims are in emission.stet, and laws.stet says the first three again in oth
   lines and catalogues together.
 
 Where those proofs stop:
-- The one on a query's work counts the search's comparisons and the blocks. It wouldn't notice other
-  work that's added to a query. test/scaling.sh checks that the time for each catalogue hardly grows
-  with a thousand times the lines, or 32 times the catalogues.
+- Steps aren't seconds, and leave out waits for memory. test/scaling.sh checks that a query's time
+  for each catalogue hardly grows with a thousand times the lines, or 32 times the catalogues.
 - The one on size counts the items of the lists that `numbers_kept` names, so a new field has to be
   added there. It leaves out a list's spare room, and what's only used while building.
 - The time to build is only measured, as are the other times above. The bytes are worked out from
