@@ -110,7 +110,9 @@ Where those proofs stop:
 - Steps aren't seconds, and leave out waits for memory. test/scaling.sh checks that a query's time
   for each catalogue hardly grows with a thousand times the lines, or 32 times the catalogues.
 - The one on size counts the items of the lists that `numbers_kept` names, so a new field has to be
-  added there. It leaves out a list's spare room, and what's only used while building.
+  added there. It leaves out a list's spare room, and what's only used while building. A test covers
+  all of those, on five shapes of catalogues. It allows 12 bytes for each line in the compact layout,
+  28 in the wide one, and 128 for each catalogue.
 - The time to build is only measured, as are the other times above. The bytes are worked out from
   the layouts.
 

@@ -1,4 +1,6 @@
 import random
+import sim
+import tasks
 
 // The spec's own yardstick: a separate binary search of one catalogue.
 fn search(wavelengths: [Int], peak: Int) -> Line? {
@@ -142,4 +144,48 @@ test "any number of catalogues is right, however it's cut into stretches" {
     peak = unit * step
     expect index.nearest(peak) == catalogues.map(wavelengths => search(wavelengths, peak))
   }
+}
+
+// Large catalogues, each shaped to show a different cost that could grow too fast.
+type Shape =
+  | even      // The spec's million lines in 500 catalogues.
+  | few       // Every catalogue has bridges from the top list.
+  | many      // There are far more catalogues than lines in each.
+  | lopsided  // Many empty catalogues borrow from one long one.
+  | repeated  // One catalogue is two long runs of repeats.
+
+fn Shape.catalogues(self, unit: Int) -> List<List<Int>> {
+  match self {
+    :even => interleaved(500, 2000, unit)
+    :few => interleaved(64, 4000, unit)
+    :many => interleaved(20_000, 2, unit)
+    :lopsided => List.filled(2000, List<Int>()) + interleaved(1, 200_000, unit)
+    :repeated => [List.filled(100_000, 0) + List.filled(100_000, unit)]
+  }
+}
+
+fn interleaved(catalogue_count: Int, lines_each: Int, unit: Int) -> List<List<Int>> {
+  List.filled_by(catalogue_count, number => {
+    List.filled_by(lines_each, i => unit * (i * catalogue_count + number))
+  })
+}
+
+// Builds an index and asks it for one peak. It fails if that goes over a limit.
+fn build_within(limits: tasks.Limits, catalogues: [List<Int>]) {
+  _ = tasks.isolated(limits, f: () => Index(catalogues).nearest(0).size)
+}
+
+// Unlike the claim on `numbers_kept`, this sees every field, spare room, and what's only used while
+// building.
+test "memory is in proportion to the lines and the catalogues" {
+  (unit, bytes_per_line) = each((units[0], 12), (units[1], 28))
+  catalogues = each(Shape.all).catalogues(unit)
+  memory = bytes_per_line * catalogues.sum(list => list.size) + 128 * catalogues.size
+  expect build_within(tasks.Limits { memory }, catalogues) succeeds
+}
+
+test "a build that goes over its limit is noticed" {
+  sim.allow_panics(1)
+  catalogues = Shape.few.catalogues(1)
+  expect build_within(tasks.Limits { memory: 1 << 20 }, catalogues) fails tasks.StopReport { .. }
 }
