@@ -111,10 +111,10 @@ Where those proofs stop:
   for each catalogue hardly grows with a thousand times the lines, or 32 times the catalogues.
 - The one on size counts the items of the lists that `numbers_kept` names, so a new field has to be
   added there. It leaves out a list's spare room, and what's only used while building. A test covers
-  all of those, on five shapes of catalogues. It allows 12 bytes for each line in the compact layout,
-  28 in the wide one, and 128 for each catalogue.
-- The time to build is only measured, as are the other times above. The bytes are worked out from
-  the layouts.
+  all of those, on five shapes of catalogues. It allows 12 bytes for each line in the compact
+  layout, 28 in the wide one, and 128 for each catalogue.
+- That the work of building is in proportion to the lines and catalogues is only tested, on the same
+  five shapes. The times above are only measured, and the bytes are worked out from the layouts.
 
 The lemmas are in proofs/, and none of them is compiled. Read keys.stet first, for why a peak's rank
 among the midpoints is its answer, and then merged.stet, for why the bridges give that rank.

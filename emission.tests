@@ -184,8 +184,15 @@ test "memory is in proportion to the lines and the catalogues" {
   expect build_within(tasks.Limits { memory }, catalogues) succeeds
 }
 
-test "a build that goes over its limit is noticed" {
+// A test's CPU time is a count of calls and loop passes, so a slow or busy machine doesn't matter.
+test "the work of building is in proportion to the lines and the catalogues" {
+  catalogues = each(Shape.all).catalogues(each(units))
+  time = 1us * (catalogues.sum(list => list.size) / 10 + catalogues.size)
+  expect build_within(tasks.Limits { cpu: :total(time) }, catalogues) succeeds
+}
+
+test "a build that goes over either limit is noticed" {
   sim.allow_panics(1)
-  catalogues = Shape.few.catalogues(1)
-  expect build_within(tasks.Limits { memory: 1 << 20 }, catalogues) fails tasks.StopReport { .. }
+  limits = each(tasks.Limits { memory: 1 << 20 }, tasks.Limits { cpu: :total(1ms) })
+  expect build_within(limits, Shape.few.catalogues(1)) fails tasks.StopReport { .. }
 }
