@@ -336,13 +336,7 @@ inline fn Compact.set_out(self, key: u32) -> Walk {
   // A lane with no stretch stays at block 0, which is in the last level and borrows nothing.
   var walk = Walk {}
   first_starts = @cascade.level_starts[0]
-  proof top_leads_to_stretches(@cascade, key)
   @cascade.top.each_bridge(key, (stretch, earlier, in_page) => {
-    invariant every s in 0..stretch {
-      walk.numbers[s] == rank_in(@cascade.top.samples, s, key)
-        and walk.places[s] == first_starts[s] + walk.numbers[s]
-    }
-
     walk.numbers[stretch] = earlier + in_page
     walk.places[stretch] = first_starts[stretch] + earlier + in_page
   })

@@ -83,8 +83,6 @@ inline fn Wide.first_blocks(self, peak: Int) -> [Int; max_stretches] {
   var numbers = [0; max_stretches]
   proof top_leads_to_stretches(@cascade, peak)
   @cascade.top.each_bridge(peak, (stretch, earlier, in_page) => {
-    invariant every s in 0..stretch { numbers[s] == rank_in(@cascade.top.samples, s, peak) }
-
     numbers[stretch] = earlier + in_page
   })
 

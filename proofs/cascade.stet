@@ -216,6 +216,8 @@ pub proof fn step_finds_block<E: Encoding>(
   }
 
   link = cascade.links[depth]
+
+  // Without this, the lemma is only proved for this package's own encodings.
   prove cascade.level_starts[step][stretch].value() == link.start
   merged.rank_picks_block(link.level, link.sample, peak, number)
 }

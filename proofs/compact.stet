@@ -242,6 +242,7 @@ proof fn lane_moves_on(
 
   block = cascade.blocks[before.place]
   if stretch >= cascade.stretch_count {
+    // An idle lane's next level starts at block 0 too.
     idle_lane_stays(cascade, stretch, next_step)
 
     // Block 0's bridges all lead to block 0 again.
@@ -278,8 +279,6 @@ proof fn rank_is_nearest(
   require level.wavelengths.last() is some(last) and last <= longest
   require key == 2 * (min(max(peak, shortest), longest) - shortest)
   claim is_nearest(level.wavelengths, peak, position)
-
-  keys.nothing_lies_between(level.wavelengths, position)
 
   // Every reach is between the two ends, so moving the peak doesn't take it past one.
   keys.first_to_reach_is_nearest(level.wavelengths, peak, position)

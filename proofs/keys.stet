@@ -89,6 +89,7 @@ pub proof fn keys_can_be_merged<E: Encoding>(wavelengths: [Int], encoding: E, ke
   prove every j in 0..keys.size {
     every i in 0..j { keys[i] <= keys[j] }
   } by {
+    // An earlier line's next longer one is no longer than line j's, so nor is its reach.
     nothing_lies_between(wavelengths, j)
   }
 }
