@@ -97,8 +97,6 @@ The claims are in emission.stet, and laws.stet says the first three again in oth
   Running out of memory isn't covered.
 - A query makes one binary search, of at most 49 comparisons. It then searches at most as many
   blocks as there are catalogues, and 64 more.
-- However many lines there are, all of a query's work comes to at most 6 steps for each catalogue,
-  and 500 more. A step is roughly one pass of a loop.
 - The index keeps at most 3.2 numbers for each line, 12 for each catalogue, and 900 more. That
   counts the blocks, the top list, where each level starts, the list of empty catalogues, and the
   wide layout's copy of the lines.
@@ -107,14 +105,18 @@ The claims are in emission.stet, and laws.stet says the first three again in oth
   lines and catalogues together.
 
 Where those proofs stop:
-- Steps aren't seconds, and leave out waits for memory. test/scaling.sh checks that a query's time
-  for each catalogue hardly grows with a thousand times the lines, or 32 times the catalogues.
+- The one on a query's work counts the search's comparisons and the blocks. It wouldn't notice other
+  work, even a separate search of each catalogue.
 - The one on size counts the items of the lists that `numbers_kept` names, so a new field has to be
-  added there. It leaves out a list's spare room, and what's only used while building. A test covers
-  all of those, on five shapes of catalogues. It allows 12 bytes for each line in the compact
-  layout, 28 in the wide one, and 128 for each catalogue.
-- That the work of building is in proportion to the lines and catalogues is only tested, on the same
-  five shapes. The times above are only measured, and the bytes are worked out from the layouts.
+  added there. It leaves out a list's spare room, and what's only used while building.
+- Nothing is proved about how long building takes.
+
+Those three are only tested, on five shapes of large catalogues in both layouts. The tests count all
+of a query's work, all of a build's, and all the memory that a build takes. They allow 12 bytes for
+each line in the compact layout, 28 in the wide one, and 128 for each catalogue. test/scaling.sh
+also checks that a query's time for each catalogue hardly grows with a thousand times the lines, or
+32 times the catalogues. The times above are only measured, and the bytes there are worked out from
+the layouts.
 
 The lemmas are in proofs/, and none of them is compiled. Read keys.stet first, for why a peak's rank
 among the midpoints is its answer, and then merged.stet, for why the bridges give that rank.

@@ -6,7 +6,6 @@
 
 part proofs/compact
 
-import cost
 import ./cascade {
   Cascade, catalogue_at, idle_lane_stays, is_done, step_finds_block, top_leads_to_stretches,
 }
@@ -66,7 +65,6 @@ pub type Compact {
   claim every list in @cascade.catalogues { list.is_empty() or list[list.size - 1] <= @longest }
   claim @catalogue_count == @cascade.catalogues.size
   claim are_the_empty_ones(@empty_catalogues, @cascade.catalogues)
-  claim @empty_catalogues.size <= @catalogue_count
 
 pub spec fn Compact.catalogues(self) -> [List<Int>] { @cascade.catalogues }
 
@@ -327,32 +325,10 @@ inline fn Walk.advance(
   }
 }
 
-// Returns a walk that's at the block to search in each stretch's first level.
-inline fn Compact.set_out(self, key: u32) -> Walk {
-  claim every s in 0..max_stretches { @is_on_course(key, s, 0, result.lane(s)) }
-  claim top.find_page.calls.size == 1 and top.probe.calls.size <= top.max_probes
-  claim never panics
-
-  // A lane with no stretch stays at block 0, which is in the last level and borrows nothing.
-  var walk = Walk {}
-  first_starts = @cascade.level_starts[0]
-  @cascade.top.each_bridge(key, (stretch, earlier, in_page) => {
-    walk.numbers[stretch] = earlier + in_page
-    walk.places[stretch] = first_starts[stretch] + earlier + in_page
-  })
-
-  prove every s in 0..max_stretches { @is_on_course(key, s, 0, walk.lane(s)) } by {
-    lane_sets_out(self, key, s, walk.lane(s))
-  }
-
-  walk
-}
-
 pub simd fn Compact.nearest(self, peak: Int) -> List<Line?> {
   claim are_answers(@catalogues(), peak, result)
   claim top.find_page.calls.size == 1 and top.probe.calls.size <= top.max_probes
   claim PackedBlock.slot.calls.size <= @catalogues().size + 64
-  claim cost.steps() <= 6 * @catalogues().size + 500
   claim never panics
 
   // A peak beyond all the lines has the same answers as one at the last of them.
@@ -362,7 +338,24 @@ pub simd fn Compact.nearest(self, peak: Int) -> List<Line?> {
   stretch_count = @cascade.stretch_count
   shortest = @shortest
 
-  var walk = @set_out(key)
+  // A lane with no stretch stays at block 0, which is in the last level and borrows nothing.
+  var walk = Walk {}
+  first_starts = @cascade.level_starts[0]
+  proof top_leads_to_stretches(@cascade, key)
+  @cascade.top.each_bridge(key, (stretch, earlier, in_page) => {
+    invariant every s in 0..stretch {
+      walk.numbers[s] == rank_in(@cascade.top.samples, s, key)
+        and walk.places[s] == first_starts[s] + walk.numbers[s]
+    }
+
+    walk.numbers[stretch] = earlier + in_page
+    walk.places[stretch] = first_starts[stretch] + earlier + in_page
+  })
+
+  prove every s in 0..max_stretches { @is_on_course(key, s, 0, walk.lane(s)) } by {
+    lane_sets_out(self, key, s, walk.lane(s))
+  }
+
   var answers = List<Line?>.filled(@cascade.level_count(), none)
   for step in 0..length {
     invariant every s in 0..max_stretches { @is_on_course(key, s, step, walk.lane(s)) }

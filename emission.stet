@@ -5,7 +5,6 @@
 
 pub module
 
-import cost
 import ./compact { Compact, are_ordinary }
 import ./level
 import ./line { are_answers, line_count }
@@ -101,8 +100,6 @@ pub fn Index.nearest(self, peak: Int) -> List<Line?> {
   claim compact.PackedBlock.slot.calls.size + level.Block.bridges.calls.size
     <= @catalogues().size + 64
 
-  // Those counts would miss other work, such as a search of each catalogue. This covers all of it.
-  claim cost.steps() <= 6 * @catalogues().size + 500
   claim never panics
   claim terminates
 

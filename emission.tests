@@ -191,6 +191,19 @@ test "the work of building is in proportion to the lines and the catalogues" {
   expect build_within(tasks.Limits { cpu: :total(time) }, catalogues) succeeds
 }
 
+// The claims count only the top search and the blocks. This counts all of a query's work, and a
+// binary search of each catalogue would take it well over the limit.
+test "the work of a query is in proportion to the catalogues, however many lines there are" {
+  unit = each(units)
+  catalogues = each(Shape.all).catalogues(unit)
+  index = Index(catalogues)
+  peaks = List.filled_by(20, i => unit * ((1 << i) - 2))
+  nanoseconds_each = 130 * catalogues.size + 3000
+  limits = tasks.Limits { cpu: :total(1us * (peaks.size * nanoseconds_each / 1000)) }
+  expect tasks.isolated(limits, f: () => peaks.sum(peak => index.nearest(peak).size))
+    == peaks.size * catalogues.size
+}
+
 test "a build that goes over either limit is noticed" {
   sim.allow_panics(1)
   limits = each(tasks.Limits { memory: 1 << 20 }, tasks.Limits { cpu: :total(1ms) })

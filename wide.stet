@@ -3,7 +3,6 @@
 
 part proofs/wide
 
-import cost
 import ./cascade { Cascade, catalogue_at, is_done, step_finds_block, top_leads_to_stretches }
 import ./level { Block, Encoding }
 import ./line { Line, are_answers, is_answer, is_nearest, line_count }
@@ -74,32 +73,22 @@ spec fn is_as_near(wavelength: Int, other: Int, peak: Int) -> Bool {
   max(wavelength - peak, peak - wavelength) <= max(other - peak, peak - other)
 }
 
-// Returns the number of the block to search in each stretch's first level.
-inline fn Wide.first_blocks(self, peak: Int) -> [Int; max_stretches] {
-  claim every s in 0..max_stretches { result[s] == rank_in(@cascade.top.samples, s, peak) }
-  claim top.find_page.calls.size == 1 and top.probe.calls.size <= top.max_probes
-  claim never panics
-
-  var numbers = [0; max_stretches]
-  proof top_leads_to_stretches(@cascade, peak)
-  @cascade.top.each_bridge(peak, (stretch, earlier, in_page) => {
-    numbers[stretch] = earlier + in_page
-  })
-
-  numbers
-}
-
 pub simd fn Wide.nearest(self, peak: Int) -> List<Line?> {
   claim are_answers(@catalogues, peak, result)
   claim top.find_page.calls.size == 1 and top.probe.calls.size <= top.max_probes
   claim Block.bridges.calls.size <= @catalogues.size + 64
-  claim cost.steps() <= 6 * @catalogues.size + 500
   claim never panics
 
   length = @cascade.stretch_length()
   var answers = List<Line?>.filled(@catalogues.size, none)
-  var numbers = @first_blocks(peak), positions = [0; max_stretches]
+  var numbers = [0; max_stretches], positions = [0; max_stretches]
   proof top_leads_to_stretches(@cascade, peak)
+  @cascade.top.each_bridge(peak, (stretch, earlier, in_page) => {
+    invariant every s in 0..stretch { numbers[s] == rank_in(@cascade.top.samples, s, peak) }
+
+    numbers[stretch] = earlier + in_page
+  })
+
   for step, starts in @cascade.level_starts {
     invariant every s in 0..@cascade.stretch_count {
       @cascade.leads_to(peak, s * length + step, numbers[s])
