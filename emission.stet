@@ -8,6 +8,7 @@ pub module
 import ./compact { Compact, are_ordinary }
 import ./level
 import ./line { are_answers, line_count }
+import ./proofs/keys { is_ascending }
 import ./top
 import ./wide { Wide, too_many_lines }
 
@@ -69,13 +70,15 @@ pub fn Index.new(catalogues: [List<Int>]) -> Index fails Unsorted {
   Index { layout: :wide(Wide(catalogues)) }
 }
 
-// Whether that line is shorter than the one before it, and all the earlier lines are in order.
+// Whether that line is shorter than the one before it, and all the earlier lines are in order. If
+// this called `is_sorted`, which is ordinary code, an importer would lose all of Index.new's
+// claims.
 spec fn is_first_disorder(catalogues: [List<Int>], unsorted: Unsorted) -> Bool {
   wavelengths = catalogues.get(unsorted.catalogue) else return false
   0 < unsorted.position < wavelengths.size
     and wavelengths[unsorted.position] < wavelengths[unsorted.position - 1]
     and (every i in 1..unsorted.position { wavelengths[i - 1] <= wavelengths[i] })
-    and every earlier in 0..unsorted.catalogue { catalogues[earlier].is_sorted() }
+    and every earlier in 0..unsorted.catalogue { is_ascending(catalogues[earlier]) }
 }
 
 fn check_sorted(catalogues: [List<Int>]) fails Unsorted {
@@ -93,6 +96,13 @@ fn check_sorted(catalogues: [List<Int>]) fails Unsorted {
 // shorter wavelength, and an empty catalogue gives none.
 pub fn Index.nearest(self, peak: Int) -> List<Line?> {
   claim are_answers(@catalogues(), peak, result)
+
+  // These follow from that, and are spelled out for an importer's proofs.
+  claim result.size == @catalogues().size
+  claim every catalogue in 0..result.size {
+    size = @catalogues()[catalogue].size
+    if result[catalogue] is some(line) { 0 <= line.position < size } else { size == 0 }
+  }
 
   // It makes one binary search, and then searches one block for each catalogue, and at most 64
   // more.

@@ -12,3 +12,40 @@ cd "$project"
 stet add "$package" lab/emission
 sed 's|^import emission|import lab/emission|' "$package/demo/main.stet" > src/main.stet
 stet prove --thorough
+
+# Its own claims about an answer need no steps, and no thorough search.
+cat > src/main.stet <<'END'
+import lab/emission { Index, Line }
+
+pub fn nearest_in_one(wavelengths: List<Int>, peak: Int) -> Line? {
+  claim if succeeds { (result is none) == wavelengths.is_empty() }
+  claim if succeeds and result is some(line) { line.position < wavelengths.size }
+
+  Index.new([wavelengths]).nearest(peak)[0]
+}
+
+pub fn nearest_in_each(catalogues: [List<Int>], peak: Int) -> List<Line?> {
+  claim if succeeds {
+    every catalogue, answer in result {
+      wavelengths = catalogues[catalogue]
+      if answer is some(line) { line.position < wavelengths.size } else { wavelengths.is_empty() }
+    }
+  }
+
+  Index.new(catalogues).nearest(peak)
+}
+
+pub fn nearest_in(index: Index, catalogue: Size, peak: Int) -> Line? {
+  proved require catalogue < index.catalogues().size
+  claim (result is none) == index.catalogues()[catalogue].is_empty()
+  claim if result is some(line) { line.position < index.catalogues()[catalogue].size }
+  claim never panics
+
+  index.nearest(peak)[catalogue]
+}
+
+fn main() {
+  Console.print("{nearest_in_one([1], 2) == nearest_in(Index.new([[1]]), 0, 2)}")
+}
+END
+stet prove
