@@ -141,6 +141,16 @@ pub inline fn Cascade.stretch_length(self) -> Size { @level_starts.size }
 
 pub inline fn Cascade.level_count(self) -> Int { @stretch_count * @stretch_length() }
 
+// Returns the blocks of one level. The levels are stored last first.
+pub fn Cascade.blocks_of(self, depth: Size) -> [E.Stored] {
+  end = if depth == 0 { @blocks.size } else { @start_of(depth - 1) }
+  @blocks[@start_of(depth)..end]
+}
+
+fn Cascade.start_of(self, depth: Size) -> Int {
+  @level_starts[depth % @stretch_length()][depth / @stretch_length()].value()
+}
+
 // A block is eight numbers in either layout.
 pub spec fn Cascade.numbers_kept(self) -> Int {
   @top.numbers_kept() + 8 * @blocks.size + max_stretches * @level_starts.size + 1

@@ -47,7 +47,7 @@ type Count = u32 where it < block_limit
 Count is Counter {
   limit = block_limit
 
-  spec fn value(self) -> Int { self }
+  inline fn value(self) -> Int { self }
   inline fn from_int(count: Int) -> Count { u32(count) }
 }
 
@@ -418,4 +418,30 @@ pub simd fn Compact.nearest(self, peak: Int) -> List<Line?> {
   }
 
   answers
+}
+
+// Returns each catalogue's wavelengths in order, without repeats. This layout keeps no copy of
+// them, so they're read back from the blocks.
+pub fn Compact.distinct_wavelengths(self) -> List<List<Int>> {
+  var lists =
+    List.filled_by(@catalogue_count, depth => { unpack(@cascade.blocks_of(depth), @shortest) })
+
+  // An empty catalogue's blocks look like those of one line at the shortest wavelength.
+  for depth in @empty_catalogues { lists[depth] = [] }
+  lists
+}
+
+// Returns the distinct wavelengths that a level's entries lead to.
+fn unpack(blocks: [PackedBlock], shortest: Origin) -> List<Int> {
+  var wavelengths = List<Int>()
+  for block in blocks {
+    var offset = block.words[6]
+    for slot in 0..block_size {
+      wavelength = shortest + Int(offset)
+      if wavelengths.last() != wavelength { wavelengths.push(wavelength) }
+      if slot < key_count and leads_on(block.words[7], slot) { offset = block.words[slot] - offset }
+    }
+  }
+
+  wavelengths
 }

@@ -5,6 +5,7 @@ fn expect_same_as_wide(catalogues: [List<Int>], peaks: [Int]) {
   compact = Compact.new(catalogues) else panic("these catalogues should fit")
   wide = Wide(catalogues)
   for peak in peaks { expect compact.nearest(peak) == wide.nearest(peak) }
+  expect compact.distinct_wavelengths() == wide.catalogues.map(list => Set.of(list).keys())
 }
 
 // With so few values, lines are often repeated, and own and borrowed keys are often equal.
@@ -34,6 +35,14 @@ test "a run of repeats can start anywhere in a block, and cross into others" {
   (start, length) = (each(0..=block_size), each(2..=2 * block_size + 1))
   wavelengths = List.filled_by(30, i => 3 * (i - (i - start).clamp(0, length - 1)))
   expect_same_as_wide([wavelengths, List.filled_by(90, i => i)], List.filled_by(90, i => i))
+}
+
+test "the wavelengths are read back, however the levels are cut into stretches and blocks" {
+  catalogues = List.filled_by(each(0, 1, 64, 65, 129, 200), number => {
+    List.filled_by(number * 11 % 37, i => i * (number % 5))
+  })
+
+  expect_same_as_wide(catalogues, [])
 }
 
 test "wavelengths that don't fit are left to the wide layout" {

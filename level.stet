@@ -41,7 +41,7 @@ pub trait Counter: Plain {
   // Every count is below this.
   const limit: Int
 
-  spec value(self) -> Int
+  value(self) -> Int
 
   from_int(count: Int) -> Self
     claim result.value() == count
@@ -50,7 +50,7 @@ pub trait Counter: Plain {
 Int is Counter {
   limit = 1 << 48  // No list is longer.
 
-  spec fn value(self) -> Int { self }
+  inline fn value(self) -> Int { self }
   inline fn from_int(count: Int) -> Int { count }
 }
 
