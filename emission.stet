@@ -5,9 +5,12 @@
 
 pub module
 
+part instrument
+
 import ./compact { Compact, are_ordinary }
 import ./level
 import ./line { are_answers, line_count }
+import ./optics { Optics }
 import ./proofs/keys { is_ascending }
 import ./top
 import ./wide { Wide, too_many_lines }
@@ -25,8 +28,9 @@ Unsorted is Shown {
   }
 }
 
-// A fixed index over some catalogues. It keeps its own copy of their lines.
-pub type Index { layout: Layout }
+// A fixed index over some catalogues. It keeps its own copy of their lines, which its copies and
+// its instruments share.
+pub type Index { layout: Frozen<Layout> }
 
 // Both layouts give the same answers. The compact one is faster and smaller, where it fits.
 type Layout = compact(Compact) | wide(Wide)
@@ -66,8 +70,11 @@ pub fn Index.new(catalogues: [List<Int>]) -> Index fails Unsorted {
   claim terminates
 
   check_sorted(catalogues)
-  if Compact.new(catalogues) is some(compact) { return Index { layout: :compact(compact) } }
-  Index { layout: :wide(Wide(catalogues)) }
+  if Compact.new(catalogues) is some(compact) {
+    return Index { layout: Frozen.of(:compact(compact)) }
+  }
+
+  Index { layout: Frozen.of(:wide(Wide(catalogues))) }
 }
 
 // Whether that line is shorter than the one before it, and all the earlier lines are in order. If
