@@ -12,6 +12,7 @@ import ./level
 import ./line { are_answers, line_count }
 import ./optics { Optics }
 import ./proofs/keys { is_ascending }
+import ./rounds { Fate, Winner, run_rounds }
 import ./top
 import ./wide { Wide, too_many_lines }
 

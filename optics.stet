@@ -7,6 +7,14 @@ pub const million = 1_000_000
 pub data Optics { shortest: Int, longest: Int, tolerance: Int }
   where shortest <= longest and tolerance >= 0
 
+pub fn Optics.measures(self, peak: Int) -> Bool { @shortest <= peak <= @longest }
+
+// Returns how far a line is from a peak, or none if that's more than the tolerance.
+pub fn Optics.distance_if_near(self, line: Int, peak: Int) -> Int? {
+  gap = i128(max(line, peak)) - min(line, peak)
+  if gap <= @tolerance { Int(gap) } else { none }
+}
+
 pub fn Optics.chances(self, catalogues: [List<Int>]) -> List<Int> {
   catalogues.map(lines => @chance(lines))
 }

@@ -1,4 +1,4 @@
-import emission { Index, Instrument, Refusal }
+import emission { Analysis, Index, Instrument, Line, Match, Refusal, Substance }
 import ./model
 
 const lowest = Int.min_value()
@@ -41,6 +41,91 @@ test "a reversed range is refused, and otherwise a negative tolerance is" {
   expect Instrument(Index([]), 5, 4, each(0, -1)) fails Refusal.reversed_range
   expect Instrument(Index([]), 5, 5, -1) fails Refusal.negative_tolerance
   expect Instrument(Index([]), 5, 5, 0) succeeds
+}
+
+// A match is written as its peak's number, its wavelength and its position.
+fn named(catalogue: Size, chance: Int, score: Int, matches: [(Int, Int, Int)]) -> Substance {
+  Substance {
+    catalogue,
+    chance,
+    score,
+    matches: matches.map(((peak, wavelength, position)) => {
+      Match { peak, line: Line { wavelength, position } }
+    }),
+  }
+}
+
+test "a dense catalogue isn't named, though it's near every peak" {
+  expect four_catalogues().analyze([702, 100, 1000, 199, 498, 301, 850], 1) == Analysis {
+    substances: [
+      named(1, 15_000, 2_910_000, [(1, 100, 0), (3, 200, 1), (5, 300, 2)]),
+      named(3, 10_000, 1_970_000, [(0, 700, 1), (4, 500, 0)]),
+    ],
+    unexplained: [6],
+    set_aside: [2],
+  }
+}
+
+test "a line outside the range can match, but a peak outside it is set aside" {
+  instrument = Instrument(Index([[10, 10, 10, 12, 101]]), 0, 99, 2)
+  expect instrument.analyze([99, 100, 10], 1) == Analysis {
+    substances: [named(0, 80_000, 1_840_000, [(0, 101, 4), (2, 10, 0)])],
+    unexplained: [],
+    set_aside: [1],
+  }
+}
+
+test "a line matches the nearest, shorter, earlier peak, and the losers try no other line" {
+  expect Instrument(Index([[10, 14]]), 0, 99, 2).analyze([12, 9, 11, 9], 1) == Analysis {
+    substances: [named(0, 90_000, 640_000, [(1, 10, 0)])],
+    unexplained: [0, 2, 3],
+    set_aside: [],
+  }
+}
+
+test "the earlier catalogue wins a tie, and exactly the least score is enough" {
+  instrument = Instrument(Index([[10, 20], [10, 30]]), 0, 99, 0)
+  first = named(0, 20_000, 1_940_000, [(0, 10, 0), (1, 20, 1)])
+  second = named(1, 20_000, 980_000, [(2, 30, 1)])
+  expect instrument.analyze([10, 20, 30], 980_000)
+    == Analysis { substances: [first, second], unexplained: [], set_aside: [] }
+  expect instrument.analyze([10, 20, 30], 980_001)
+    == Analysis { substances: [first], unexplained: [2], set_aside: [] }
+  expect instrument.analyze([10, 20, 30], highest).unexplained == [0, 1, 2]
+}
+
+test "a repeated peak is matched once, and its substance isn't named again" {
+  expect Instrument(Index([[1]]), 0, 2, 0).analyze([1, 1, 1], 1) == Analysis {
+    substances: [named(0, 333_333, 1, [(0, 1, 0)])],
+    unexplained: [1, 2],
+    set_aside: [],
+  }
+}
+
+test "distances are exact over all of Int's range" {
+  instrument = Instrument(Index([[lowest], [highest]]), lowest, highest, highest)
+  expect instrument.analyze([-1], 1).substances == [named(0, 500_000, 500_000, [(0, lowest, 0)])]
+  expect instrument.analyze([0], 1).substances == [named(1, 500_000, 500_000, [(0, highest, 0)])]
+  expect instrument.analyze([highest, lowest], 1).unexplained == [0, 1]
+}
+
+test "no catalogues, or no peaks, names nothing" {
+  expect Instrument(Index([]), 0, 9, 1).analyze([5, 10], 1)
+    == Analysis { substances: [], unexplained: [0], set_aside: [1] }
+  expect four_catalogues().analyze([], 1)
+    == Analysis { substances: [], unexplained: [], set_aside: [] }
+}
+
+test "a least score under 1 is refused, even with no peaks" {
+  expect four_catalogues().analyze([], each(0, -1, lowest)) fails Refusal.least_score_too_low
+}
+
+test "each refusal has its own words" {
+  expect Refusal.all.map(refusal => "{refusal}") == [
+    "the range's shortest wavelength is longer than its longest",
+    "the tolerance is negative",
+    "the least score is under 1",
+  ]
 }
 
 // With so few values, lines often overlap, and distances and scores often tie.
