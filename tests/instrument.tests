@@ -1,4 +1,5 @@
 import emission { Analysis, Index, Instrument, Line, Match, Refusal, Substance }
+import random
 import ./model
 
 const lowest = Int.min_value()
@@ -148,4 +149,47 @@ test "any catalogues have the model's chances" (
   (shortest, longest) = (min(ends.0, ends.1), max(ends.0, ends.1))
   expect Instrument(Index(catalogues), shortest, longest, tolerance).chances
     == model.Setup { catalogues, shortest, longest, tolerance }.chances()
+}
+
+fn instrument_for(setup: model.Setup) -> Instrument {
+  Instrument(Index(setup.catalogues), setup.shortest, setup.longest, setup.tolerance)
+}
+
+test "any flame gets the model's analysis" (
+  lists: List<List<Crowded>>,
+  flame: List<Crowded>,
+  tolerance: Tolerance,
+) {
+  setup = model.Setup { catalogues: in_each_layout(lists), shortest: -18, longest: 18, tolerance }
+  (peaks, least_score) = (flame.map(peak => Int(peak)), each(1, 1_000_000))
+  expect instrument_for(setup).analyze(peaks, least_score) == setup.analyze(peaks, least_score)
+}
+
+fn scores(analysis: Analysis) -> List<(Size, Int)> {
+  analysis.substances.map(substance => (substance.catalogue, substance.score))
+}
+
+// Generated flames are too short for a catalogue to fall behind and then take the lead.
+test "a flame of many rounds gets the model's analysis, and the same scores in any order" {
+  var rng = random.new(each(0..8))
+  origin = each(0, lowest, highest - 999)
+  catalogues = List.filled_by(70, _ => {
+    List.filled_by(rng.below(1 << rng.below(8)), _ => origin + rng.below(1000)).sorted()
+  })
+
+  setup = model.Setup {
+    catalogues,
+    shortest: origin + 25,
+    longest: origin + 974,
+    tolerance: rng.below(4),
+  }
+
+  instrument = instrument_for(setup)
+  var peaks = List.filled_by(60, _ => origin + rng.below(1000))
+  analysis = instrument.analyze(peaks, 1)
+  expect analysis.substances.size >= 5
+  expect analysis == setup.analyze(peaks, 1)
+
+  rng.shuffle(edit peaks)
+  expect scores(instrument.analyze(peaks, 1)) == scores(analysis)
 }
