@@ -1,3 +1,4 @@
+import cores
 import random
 import sim
 import tasks
@@ -208,4 +209,41 @@ test "a build that goes over either limit is noticed" {
   sim.allow_panics(1)
   limits = each(tasks.Limits { memory: 1 << 20 }, tasks.Limits { cpu: :total(1ms) })
   expect build_within(limits, Shape.few.catalogues(1)) fails tasks.StopReport { .. }
+}
+
+test "the work of setting up an instrument is in proportion to the lines and the catalogues" {
+  unit = each(units)
+  catalogues = each(Shape.all).catalogues(unit)
+  index = Index(catalogues)
+  time = 1us * (catalogues.sum(list => list.size) / 10 + catalogues.size)
+  expect tasks.isolated(tasks.Limits { cpu: :total(time) }, f: () => {
+    Instrument(index, 0, unit << 20, unit).chances.size
+  }) == catalogues.size
+}
+
+// The range is so long that every chance is about 0, so the rounds go on while any peak can match.
+test "the work of a flame doesn't grow with the number of lines" {
+  unit = each(units)
+  catalogues = each(Shape.all).catalogues(unit)
+  instrument = Instrument(Index(catalogues), 0, Int.max_value(), 0)
+  peaks = List.filled_by(20, i => unit * i * i)
+  nanoseconds_each = 200 * catalogues.size + 5000
+  limits = tasks.Limits { cpu: :total(1us * (peaks.size * nanoseconds_each / 1000)) }
+  expect tasks.isolated(limits, f: () => instrument.analyze(peaks, 1).substances.size) > 0
+}
+
+test "instruments share their index's memory" {
+  catalogues = Shape.few.catalogues(each(units))
+  limits = tasks.Limits { memory: 40 * catalogues.sum(list => list.size) }
+  expect tasks.isolated(limits, f: () => {
+    index = Index(catalogues)
+    List.filled_by(10, tolerance => Instrument(index, 0, 999, tolerance)).size
+  }) == 10
+}
+
+test "one instrument serves several cores at once" {
+  instrument = Instrument(Index(interleaved(8, 3, 1)), 0, 999, 0)
+  flames = List.filled_by(8, number => [number, number + 8, number + 16])
+  named = cores.map(flames, peaks => instrument.analyze(peaks, 1).substances[0].catalogue)
+  expect named == [0, 1, 2, 3, 4, 5, 6, 7]
 }

@@ -2,8 +2,8 @@
 
 import random
 
-const shortest = 200_000_000
-const longest = 900_000_000
+pub const shortest = 200_000_000
+pub const longest = 900_000_000
 const line_count = 1_000_000
 const peak_count = 50_000
 

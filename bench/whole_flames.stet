@@ -1,0 +1,73 @@
+// Times a thousand flames of 60 peaks against a million made-up lines in 500 catalogues. It exits
+// with 1 if that takes over 10 seconds, or if the tally of what's named is wrong.
+
+import emission { Analysis, Index, Instrument }
+import random
+import ./flames { longest, made_up_catalogues, shortest }
+
+const picometre = 1000
+
+data Flame { substances: List<Int>, peaks: List<Int> }
+data TooSlow { elapsed: Duration }
+
+// How many of the substances that were named had been put in, and how many hadn't.
+data Tally { present: Int = 0, absent: Int = 0 }
+
+// Five substances give 12 peaks each, which are off by up to 2 pm.
+fn made_up_flame(catalogues: [List<Int>], edit rng: random.Rng) -> Flame {
+  var substances = List<Int>(), peaks = List<Int>()
+  while substances.size < 5 {
+    catalogue = rng.below(catalogues.size)
+    lines = catalogues[catalogue]
+    if lines.is_empty() or substances.has(catalogue) { continue }
+    substances.push(catalogue)
+    for _ in 0..12 {
+      peaks.push(lines[rng.below(lines.size)] + rng.between(-2 * picometre, 2 * picometre))
+    }
+  }
+
+  rng.shuffle(edit peaks)
+  Flame { substances, peaks }
+}
+
+fn analyze_all(index: Index, batch: [Flame], tolerance: Int, least_score: Int) -> List<Analysis> {
+  start = Clock.monotonic()
+  instrument = Instrument.new(index, shortest, longest, tolerance)
+  ready = Clock.monotonic()
+  analyses = batch.map(flame => instrument.analyze(flame.peaks, least_score))
+  elapsed = Clock.monotonic() - ready
+
+  named = analyses.sum(analysis => analysis.substances.size)
+  Console.print("{tolerance / picometre} pm, least score {least_score}: {named} named")
+  Console.print("  set up in {(ready - start).ms()} ms, and analyzed in {elapsed.ms()} ms")
+  if elapsed > 10s { fail TooSlow { elapsed } }
+  analyses
+}
+
+fn main() {
+  var rng = random.new(1)
+  catalogues = made_up_catalogues(edit rng)
+  batch = List.filled_by(1000, _ => made_up_flame(catalogues, edit rng))
+  index = Index.new(catalogues)
+
+  var tally = Tally {}
+  for number, analysis in analyze_all(index, batch, 5 * picometre, 5_000_000) {
+    for named in analysis.substances {
+      if batch[number].substances.has(named.catalogue) {
+        tally.present += 1
+      } else {
+        tally.absent += 1
+      }
+    }
+  }
+
+  // The absent ones are all dense catalogues. Lines and peaks both crowd toward the short end here,
+  // so those are luckier than their chances say, and they take peaks from the others.
+  Console.print("  {tally.present} of them had been put in, and {tally.absent} hadn't")
+  if tally != (Tally { present: 3475, absent: 557 }) { fail tally }
+
+  // The lowest least score makes the most rounds, and a wide tolerance the most requests.
+  for tolerance in [0, 5, 500, 5000, 700_000] {
+    _ = analyze_all(index, batch, tolerance * picometre, 1)
+  }
+}
