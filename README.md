@@ -2,7 +2,7 @@
 
 A Stet package that finds the emission line nearest a measured peak in each of hundreds of
 catalogues. It uses fractional cascading, so a query is one binary search and then a few comparisons
-for each catalogue.
+for each catalogue. From the same index, it names the substances in a whole flame.
 
 ## Using it
 
@@ -40,6 +40,63 @@ A wavelength is any `Int`, in a unit of your choice, so ties are exact. They go 
 wavelength. `position` is the line's index in the list that you gave, so you can use it to look up
 an intensity or a label. For a repeated wavelength, it's the index of the first.
 
+## Naming the substances in a flame
+
+Counting near peaks misleads, because a dense catalogue is near everything. An instrument only gives
+a catalogue credit for its matches beyond luck.
+
+```stet
+import lab/emission { Index, Instrument }
+
+fn main() {
+  sodium: List<Int> = [330_237, 588_995, 589_592]
+  potassium: List<Int> = [404_414, 766_490, 769_896]
+  index = Index.new([sodium, potassium])
+  instrument = Instrument.new(index, shortest: 400_000, longest: 800_000, tolerance: 10)
+
+  flame = [589_000, 766_500, 330_240, 589_590, 500_000, 769_900, 404_410]
+  analysis = instrument.analyze(flame, least_score: 1_500_000)
+  for substance in analysis.substances {
+    peaks = substance.matches.map(each => each.peak)
+    Console.print("catalogue {substance.catalogue}: score {substance.score}, from peaks {peaks}")
+  }
+
+  Console.print("unexplained: {analysis.unexplained}, set aside: {analysis.set_aside}")
+}
+```
+```text
+catalogue 1: score 2999058, from peaks [1, 5, 6]
+catalogue 0: score 1999688, from peaks [0, 3]
+unexplained: [4], set aside: [2]
+```
+
+| Call | What it does |
+|-|-|
+| `Instrument.new(index, shortest, longest, tolerance)` | Sets up an instrument for a range that includes both ends. It fails with `Refusal.reversed_range`, or else `Refusal.negative_tolerance`. Any number of instruments share one index's memory. |
+| `instrument.chances` | Each catalogue's *chance*: the share of the range's whole-number wavelengths that are within the tolerance of any of its lines, in millionths, rounded down. Exactly the tolerance away is within, and lines outside the range count too. |
+| `instrument.analyze(peaks, least_score)` | Returns an `Analysis { substances, unexplained, set_aside }`. It fails with `Refusal.least_score_too_low` if that's under 1. |
+
+Peaks may be in any order and may repeat, and are numbered from 0 as you gave them. Those outside the
+range are set aside, and the rest start *open*. Substances are then named in rounds:
+1. In each catalogue not yet named, each open peak asks for its nearest line, if that's within the
+   tolerance.
+2. A line *matches* one of the peaks that ask for it: the nearest, then the shorter, then the
+   earlier. A repeated wavelength is one line. A peak that loses tries no other line there.
+3. A catalogue's *score* is 1,000,000 for each match, less its chance times the number of open peaks.
+4. The highest score is named, the earlier catalogue in a tie, and its matched peaks are no longer
+   open. When no score reaches the least score, the peaks still open are unexplained.
+
+`substances` is in the order named. Each is a `Substance { catalogue, chance, score, matches }` from
+its own round, and a `Match { peak, line }` has a peak's number and a `Line`. Matches and the other
+two lists are in order of peak number.
+
+**Choosing the least score.** 5,000,000 means five matches beyond luck, and is a good start with
+hundreds of catalogues. Much less names substances on a coincidence or two. But a substance can't
+score more than 1,000,000 for each line that it shows, so a few short catalogues, as above, need less.
+A chance supposes that peaks fall evenly over the range. If lines and peaks crowd into one part of it,
+a dense catalogue can still be named by luck, so keep the range to what you really measure, and doubt
+a substance whose chance is high.
+
 `stet run demo/main.stet` runs a small program to start from.
 
 ## How it works
@@ -59,6 +116,10 @@ waits for memory.
   up to about 6 million lines in a catalogue and 134 million in all, and no shortest wavelength
   within 2^32 of `Int`'s maximum.
 - **Wide** (wide.stet) takes everything else.
+
+An instrument works out its chances in one pass over the lines (optics.stet), which the compact layout
+reads back from its blocks. A flame's peaks are sorted and looked up once, and the rounds only see the
+lines that were within the tolerance (rounds.stet).
 
 ## Speed and memory
 

@@ -15,6 +15,10 @@ test "the demo finds sodium and potassium in the flame" {
       sodium: 819482 pm, off by 52982
       potassium: 766490 pm, off by 10
       blank: no line
+    flame of 7 peaks
+      potassium: score 2999058, from peaks [1, 5, 6]
+      sodium: score 1999688, from peaks [0, 3]
+      unexplained: [4], set aside: [2]
 
     """
 }
