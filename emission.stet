@@ -12,7 +12,7 @@ import ./level
 import ./line { are_answers, line_count }
 import ./optics { Optics }
 import ./proofs/keys { is_ascending }
-import ./rounds { Fate, Winner, run_rounds }
+import ./rounds { Fate, Winner, has_no_clash, may_match, run_rounds }
 import ./top
 import ./wide { Wide, too_many_lines }
 

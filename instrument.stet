@@ -24,11 +24,22 @@ pub type Instrument {
   // millionths, rounded down.
   pub readonly chances: List<Int>,
 }
+  claim @chances.size == @index.catalogues().size and every chance in @chances { chance >= 0 }
 
 // Sets up an instrument that measures from `shortest` to `longest`, both included, in time
 // proportional to the number of lines and catalogues.
 pub fn Instrument.new(index: Index, shortest: Int, longest: Int, tolerance: Int) -> Instrument
     fails Refusal {
+  claim succeeds == (shortest <= longest and tolerance >= 0)
+  claim if fails refusal {
+    refusal == if shortest > longest { Refusal.reversed_range } else { :negative_tolerance }
+  }
+
+  claim if succeeds {
+    result.index.catalogues() == index.catalogues()
+      and result.optics == Optics { shortest, longest, tolerance }
+  }
+
   if shortest > longest { fail :reversed_range }
   if tolerance < 0 { fail :negative_tolerance }
 
@@ -59,19 +70,124 @@ pub data Match { peak: Size, line: Line }
 // again, until none reaches the least score. A least score of 5,000,000 means five matches beyond
 // luck. The peaks may be in any order, and may repeat.
 pub fn Instrument.analyze(self, peaks: [Int], least_score: Int) -> Analysis fails Refusal {
+  claim succeeds == (least_score >= 1)
+  claim if fails refusal { refusal == :least_score_too_low }
+
+  // Every peak is reported exactly once, and it's set aside just if it's outside the range.
+  claim if succeeds {
+    every peak in 0..peaks.size { result.times_reported(peak) == 1 }
+  }
+
+  claim if succeeds {
+    every peak in result.set_aside {
+      peak < peaks.size and not (@optics.shortest <= peaks[peak] <= @optics.longest)
+    }
+  }
+
+  claim if succeeds {
+    every peak in result.unexplained {
+      peak < peaks.size and @optics.shortest <= peaks[peak] <= @optics.longest
+    }
+  }
+
+  claim if succeeds {
+    every substance in result.substances {
+      @chances.get(substance.catalogue) == substance.chance and substance.score >= least_score
+    }
+  }
+
+  // A match is its substance's own nearest line to the peak, within the tolerance.
+  claim if succeeds {
+    every substance in result.substances {
+      substance.catalogue < @chances.size and every each in substance.matches {
+        each.peak < peaks.size
+          and may_match(
+            @index.catalogues()[substance.catalogue],
+            @optics,
+            peaks[each.peak],
+            each.line,
+          )
+      }
+    }
+  }
+
+  claim if succeeds { result.credits_nothing_twice() }
+  claim Index.nearest.calls.size <= peaks.size
+
   if least_score < 1 { fail :least_score_too_low }
 
-  // The sort is stable, so the earlier of two equal peaks stays first.
-  numbers = List.filled_by(peaks.size, number => number).sorted_by(number => peaks[number])
+  numbers = ascending_order(peaks)
   outcome = run_rounds(@index, @optics, @chances, numbers.map(number => peaks[number]), least_score)
 
-  var fates = List.filled(peaks.size, Fate.open)
-  for rank, number in numbers { fates[number] = outcome.fates[rank] }
+  ranks = invert(numbers)
+  fates = ranks.map(rank => outcome.fates[rank])
+  prove has_no_clash(fates)
+  prove every peak in 0..peaks.size {
+    fates[peak].suits(peaks[peak], @index.catalogues(), @optics, outcome.winners)
+  }
+
   @report(outcome.winners, fates)
+}
+
+spec fn Analysis.times_reported(self, peak: Int) -> Int {
+  @substances.sum(substance => substance.matches.count(each => each.peak == peak))
+    + @unexplained.count(each => each == peak)
+    + @set_aside.count(each => each == peak)
+}
+
+spec fn Analysis.credits_nothing_twice(self) -> Bool {
+  every round, substance in @substances {
+    (every earlier in 0..round { @substances[earlier].catalogue != substance.catalogue })
+      and every j in 0..substance.matches.size {
+        every i in 0..j {
+          substance.matches[i].line.wavelength != substance.matches[j].line.wavelength
+        }
+      }
+  }
+}
+
+// Returns the peaks' numbers, from the shortest peak to the longest. The sort is stable, so the
+// earlier of two equal peaks stays first.
+fn ascending_order(peaks: [Int]) -> List<Int> {
+  claim is_permutation(result, range_list(0, peaks.size))
+  claim every number in result { 0 <= number < peaks.size }
+  claim is_ascending(result.map(number => peaks[number]))
+
+  numbers = List.filled_by(peaks.size, number => number)
+  prove numbers == range_list(0, peaks.size)
+  numbers.sorted_by(number => peaks[number])
+}
+
+// Returns where each number is in the list.
+fn invert(numbers: [Int]) -> List<Int> {
+  proved require is_permutation(numbers, range_list(0, numbers.size))
+  claim result.size == numbers.size
+  claim every n in 0..numbers.size { 0 <= result[n] < numbers.size and numbers[result[n]] == n }
+
+  prove every n in 0..numbers.size { numbers.has(n) } by {
+    prove range_list(0, numbers.size)[n] == n
+  }
+
+  var ranks = List.filled(numbers.size, 0)
+  for rank, number in numbers {
+    invariant ranks.size == numbers.size
+    invariant every n in numbers[..rank] {
+      0 <= n < ranks.size and 0 <= ranks[n] < rank and numbers[ranks[n]] == n
+    }
+
+    ranks[number] = rank
+  }
+
+  ranks
 }
 
 // Lists each peak under its fate.
 fn Instrument.report(self, winners: [Winner], fates: [Fate]) -> Analysis {
+  claim @describes(result.substances, winners, fates, fates.size)
+  claim every peak in result.unexplained { peak < fates.size and fates[peak] is :open }
+  claim every peak in result.set_aside { peak < fates.size and fates[peak] is :set_aside }
+  claim every peak in 0..fates.size { result.times_reported(peak) == 1 }
+
   var substances = winners.map(winner => {
     Substance {
       catalogue: winner.catalogue,
@@ -83,6 +199,13 @@ fn Instrument.report(self, winners: [Winner], fates: [Fate]) -> Analysis {
 
   var unexplained = List<Size>(), set_aside = List<Size>()
   for peak, fate in fates {
+    invariant @describes(substances, winners, fates, peak)
+    invariant every each in unexplained { each < peak and fates[each] is :open }
+    invariant every each in set_aside { each < peak and fates[each] is :set_aside }
+    invariant every each in 0..fates.size {
+      Analysis { substances, unexplained, set_aside }.times_reported(each) == Int(each < peak)
+    }
+
     match fate {
       :matched(credit) => substances[credit.round].matches.push(Match { peak, line: credit.line })
       :open => unexplained.push(peak)
@@ -91,4 +214,27 @@ fn Instrument.report(self, winners: [Winner], fates: [Fate]) -> Analysis {
   }
 
   Analysis { substances, unexplained, set_aside }
+}
+
+// Whether these are the winners, and each one's matches are among the first `count` fates, in
+// order.
+spec fn Instrument.describes(
+  self,
+  substances: [Substance],
+  winners: [Winner],
+  fates: [Fate],
+  count: Int,
+) -> Bool {
+  substances.size == winners.size and every round, substance in substances {
+    substance.catalogue == winners[round].catalogue
+      and substance.score == winners[round].score
+      and @chances.get(substance.catalogue) == substance.chance
+      and every j, each in substance.matches {
+        each.peak < min(count, fates.size)
+          and (fates[each.peak] is :matched(credit)
+            and credit.round == round
+            and credit.line == each.line)
+          and every i in 0..j { substance.matches[i].peak < each.peak }
+      }
+  }
 }

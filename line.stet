@@ -27,6 +27,6 @@ pub spec fn is_nearest(wavelengths: [Int], peak: Int, position: Int) -> Bool {
   }
 }
 
-spec fn distance(a: Int, b: Int) -> Int { max(a - b, b - a) }
+pub spec fn distance(a: Int, b: Int) -> Int { max(a - b, b - a) }
 
 pub spec fn line_count(catalogues: [List<Int>]) -> Int { catalogues.sum(list => list.size) }

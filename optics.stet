@@ -21,6 +21,8 @@ pub fn Optics.chances(self, catalogues: [List<Int>]) -> List<Int> {
 
 // Returns the share of the range that's within the tolerance of any of these ascending lines.
 fn Optics.chance(self, lines: [Int]) -> Int {
+  claim result >= 0
+
   // A range can hold 2^64 wavelengths. Those below `counted_to` have been dealt with.
   var covered = i128(0), counted_to = i128(@shortest)
   for line in lines {

@@ -1,9 +1,12 @@
 // Names substances in rounds. This module only sees a flame's peaks in ascending order, so the
 // order that they were given in can't matter. A peak's rank is its place in that order.
 
+part proofs/rounds
+
 import ./emission { Index }
-import ./line { Line }
+import ./line { Line, distance, is_answer, is_nearest }
 import ./optics { Optics, million }
+import ./proofs/keys { is_ascending }
 
 // What has become of a peak.
 pub type Fate = set_aside | open | matched(Credit)
@@ -13,6 +16,52 @@ pub data Winner { catalogue: Size, score: Int }
 
 // A winner for each round, and a fate for each peak.
 pub data Outcome { winners: List<Winner>, fates: List<Fate> }
+
+// Whether this is the catalogue's nearest line to a peak in the range, and is within the tolerance.
+pub spec fn may_match(wavelengths: [Int], optics: Optics, peak: Int, line: Line) -> Bool {
+  opaque
+
+  optics.shortest <= peak <= optics.longest
+    and is_answer(wavelengths, peak, line)
+    and distance(line.wavelength, peak) <= optics.tolerance
+}
+
+// Whether the rules allow this fate for a peak.
+pub spec fn Fate.suits(
+  self,
+  peak: Int,
+  catalogues: [List<Int>],
+  optics: Optics,
+  winners: [Winner],
+) -> Bool {
+  match self {
+    :set_aside => peak < optics.shortest or optics.longest < peak
+    :open => optics.shortest <= peak <= optics.longest
+    :matched(credit) => credit.round < winners.size
+      and winners[credit.round].catalogue < catalogues.size
+      and may_match(catalogues[winners[credit.round].catalogue], optics, peak, credit.line)
+  }
+}
+
+// Whether two peaks were matched to the same line of the same substance.
+pub spec fn Fate.clashes_with(self, other: Fate) -> Bool {
+  self is :matched(a)
+    and other is :matched(b)
+    and a.round == b.round
+    and a.line.wavelength == b.line.wavelength
+}
+
+pub spec fn has_no_clash(fates: [Fate]) -> Bool {
+  every i in 0..fates.size {
+    every j in 0..fates.size { i == j or not fates[i].clashes_with(fates[j]) }
+  }
+}
+
+pub spec fn are_different(winners: [Winner]) -> Bool {
+  every j in 0..winners.size {
+    every i in 0..j { winners[i].catalogue != winners[j].catalogue }
+  }
+}
 
 // A peak that asks for a line.
 data Request { rank: Size, line: Line, distance: Int }
@@ -24,13 +73,37 @@ pub fn run_rounds(
   peaks: [Int],
   least_score: Int,
 ) -> Outcome {
+  proved require is_ascending(peaks), least_score >= 1
+  proved require chances.size == index.catalogues().size, every chance in chances { chance >= 0 }
+  claim every winner in result.winners {
+    winner.catalogue < chances.size and winner.score >= least_score
+  }
+
+  claim are_different(result.winners) and has_no_clash(result.fates)
+  claim result.fates.size == peaks.size
+  claim every rank in 0..peaks.size {
+    result.fates[rank].suits(peaks[rank], index.catalogues(), optics, result.winners)
+  }
+
+  claim Index.nearest.calls.size <= peaks.size
+
   requests = gather_requests(index, optics, chances.size, peaks)
   var fates: List<Fate> = peaks.map(peak => if optics.measures(peak) { :open } else { :set_aside })
   var winners = List<Winner>(), most_matches = requests.map(list => list.size)
   while find_winner(requests, chances, fates, least_score, edit most_matches) is some(winner) {
-    for request in find_matches(requests[winner.catalogue], fates) {
-      fates[request.rank] = :matched(Credit { round: winners.size, line: request.line })
+    invariant fates.size == peaks.size and most_matches.size == chances.size
+    invariant every earlier in winners {
+      earlier.catalogue < chances.size
+        and earlier.score >= least_score
+        and most_matches[earlier.catalogue] == 0
     }
+
+    invariant are_different(winners) and has_no_clash(fates)
+    invariant every rank in 0..peaks.size {
+      fates[rank].suits(peaks[rank], index.catalogues(), optics, winners)
+    }
+
+    close_peaks(find_matches(requests[winner.catalogue], fates), winners.size, edit fates)
 
     // With no matches, it can't reach the least score again.
     most_matches[winner.catalogue] = 0
@@ -48,12 +121,42 @@ fn gather_requests(
   catalogue_count: Size,
   peaks: [Int],
 ) -> List<List<Request>> {
+  spec catalogues = index.catalogues()
+
+  proved require is_ascending(peaks), catalogue_count == catalogues.size
+  claim result.size == catalogue_count
+  claim every c in 0..catalogue_count {
+    are_requests(result[c], catalogues[c], optics, peaks, peaks.size)
+  }
+
+  claim every c in 0..catalogue_count { lines_ascend(result[c]) } by {
+    requests_ascend(result[c], catalogues[c], optics, peaks)
+  }
+
+  claim Index.nearest.calls.size <= peaks.size
+
   var requests = List.filled(catalogue_count, List<Request>())
   for rank, peak in peaks {
+    invariant requests.size == catalogue_count and Index.nearest.calls.size <= rank
+    invariant every c in 0..catalogue_count {
+      are_requests(requests[c], catalogues[c], optics, peaks, rank)
+    }
+
     if not optics.measures(peak) { continue }
     for catalogue, answer in index.nearest(peak) {
-      if answer is some(line) and optics.distance_if_near(line.wavelength, peak) is some(distance) {
-        requests[catalogue].push(Request { rank, line, distance })
+      invariant requests.size == catalogue_count
+      invariant every c in 0..catalogue_count {
+        are_requests(
+          requests[c],
+          catalogues[c],
+          optics,
+          peaks,
+          if c < catalogue { rank + 1 } else { rank },
+        )
+      }
+
+      if answer is some(line) and optics.distance_if_near(line.wavelength, peak) is some(gap) {
+        requests[catalogue].push(Request { rank, line, distance: gap })
       }
     }
   }
@@ -72,9 +175,29 @@ fn find_winner(
   least_score: Int,
   edit most_matches: List<Int>,
 ) -> Winner? {
+  proved require least_score >= 1, every chance in chances { chance >= 0 }
+  proved require most_matches.size == chances.size
+  claim most_matches.size == chances.size
+  claim every c in 0..chances.size {
+    if (old most_matches)[c] == 0 { most_matches[c] == 0 }
+  }
+
+  claim if result is some(best) {
+    best.catalogue < chances.size and best.score >= least_score and most_matches[best.catalogue] > 0
+  }
+
   open_count = fates.count(fate => fate is :open)
   var winner: Winner? = none, score_to_beat = least_score - 1
   for catalogue, chance in chances {
+    invariant most_matches.size == chances.size and score_to_beat >= least_score - 1
+    invariant every c in 0..chances.size {
+      if (old most_matches)[c] == 0 { most_matches[c] == 0 }
+    }
+
+    invariant if winner is some(best) {
+      best.catalogue < catalogue and best.score >= least_score and most_matches[best.catalogue] > 0
+    }
+
     luck = chance * open_count
     if million * min(most_matches[catalogue], open_count) - luck <= score_to_beat { continue }
 
@@ -92,8 +215,17 @@ fn find_winner(
 // Returns the nearest of the open peaks that ask for each of a catalogue's lines. Those that ask
 // for one line are next to each other, with the shorter and then the earlier first.
 fn find_matches(requests: [Request], fates: [Fate]) -> List<Request> {
+  claim every each in result { requests.has(each) }
+  claim if lines_ascend(requests) { lines_differ(result) }
+
   var matches = List<Request>()
-  for request in requests {
+  for at, request in requests {
+    invariant every each in matches {
+      any i in 0..at { requests[i] == each }
+    }
+
+    invariant if lines_ascend(requests) { lines_differ(matches) }
+
     if fates[request.rank] is not :open { continue }
     if matches.last() is some(rival) and rival.line.wavelength == request.line.wavelength {
       if request.distance < rival.distance { matches[matches.size - 1] = request }
@@ -103,4 +235,27 @@ fn find_matches(requests: [Request], fates: [Fate]) -> List<Request> {
   }
 
   matches
+}
+
+fn close_peaks(matches: [Request], round: Size, edit fates: List<Fate>) {
+  proved require lines_differ(matches), has_no_clash(fates)
+  proved require every fate in fates {
+    if fate is :matched(credit) { credit.round < round }
+  }
+
+  claim fates.size == old fates.size and has_no_clash(fates)
+  claim every rank in 0..fates.size {
+    fates[rank] == (old fates)[rank]
+      or any i in 0..matches.size { matches[i].gives(rank, round, fates[rank]) }
+  }
+
+  for at, request in matches {
+    invariant fates.size == old fates.size
+    invariant every rank in 0..fates.size {
+      fates[rank] == (old fates)[rank]
+        or any i in 0..at { matches[i].gives(rank, round, fates[rank]) }
+    }
+
+    fates[request.rank] = :matched(Credit { round, line: request.line })
+  }
 }
