@@ -112,6 +112,12 @@ pub fn Instrument.analyze(self, peaks: [Int], least_score: Int) -> Analysis fail
   }
 
   claim if succeeds { result.credits_nothing_twice() }
+
+  // What's named depends only on the sorted peaks.
+  claim if succeeds {
+    result.names(run_rounds(@index, @optics, @chances, peaks.sorted(), least_score).winners)
+  }
+
   claim Index.nearest.calls.size <= peaks.size
 
   if least_score < 1 { fail :least_score_too_low }
@@ -135,6 +141,12 @@ spec fn Analysis.times_reported(self, peak: Int) -> Int {
     + @set_aside.count(each => each == peak)
 }
 
+spec fn Analysis.names(self, winners: [Winner]) -> Bool {
+  @substances.size == winners.size and every round, substance in @substances {
+    substance.catalogue == winners[round].catalogue and substance.score == winners[round].score
+  }
+}
+
 spec fn Analysis.credits_nothing_twice(self) -> Bool {
   every round, substance in @substances {
     (every earlier in 0..round { @substances[earlier].catalogue != substance.catalogue })
@@ -151,7 +163,13 @@ spec fn Analysis.credits_nothing_twice(self) -> Bool {
 fn ascending_order(peaks: [Int]) -> List<Int> {
   claim is_permutation(result, range_list(0, peaks.size))
   claim every number in result { 0 <= number < peaks.size }
-  claim is_ascending(result.map(number => peaks[number]))
+  claim result.map(number => peaks[number]) == peaks.sorted() by {
+    permutation_map(result, range_list(0, peaks.size), number => peaks.get(number) else 0)
+    prove range_list(0, peaks.size).map(number => peaks.get(number) else 0) == peaks
+    prove result.map(number => peaks.get(number) else 0) == result.map(number => peaks[number])
+    prove is_permutation(result.map(number => peaks[number]), peaks)
+    prove is_ascending(result.map(number => peaks[number]))
+  }
 
   numbers = List.filled_by(peaks.size, number => number)
   prove numbers == range_list(0, peaks.size)

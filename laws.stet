@@ -1,7 +1,7 @@
 // What a caller can rely on, from building an index through to asking it. These are worded apart
 // from line.stet's `is_answer`, so that a slip in that definition would show.
 
-import ./emission { Index, Line }
+import ./emission { Analysis, Index, Instrument, Line }
 
 pub fn build_and_ask(catalogues: [List<Int>], peak: Int) -> List<Line?> {
   claim succeeds == every wavelengths in catalogues { wavelengths.is_sorted() }
@@ -41,4 +41,49 @@ spec fn beats(wavelength: Int, other: Int, peak: Int) -> Bool {
   distance = max(wavelength - peak, peak - wavelength)
   other_distance = max(other - peak, peak - other)
   distance < other_distance or (distance == other_distance and wavelength < other)
+}
+
+// Reordering the peaks never changes the substances named, their order or their scores.
+pub fn analyze_reordered(
+  instrument: Instrument,
+  peaks: [Int],
+  reordered: [Int],
+  least_score: Int,
+) -> (Analysis, Analysis) {
+  proved require is_permutation(peaks, reordered)
+  claim succeeds == (least_score >= 1)
+  claim if succeeds {
+    result.0.substances.size == result.1.substances.size
+      and every round, one in result.0.substances {
+        other = result.1.substances[round]
+        one.catalogue == other.catalogue and one.score == other.score
+      }
+  }
+
+  prove peaks.sorted() == reordered.sorted()
+  (instrument.analyze(peaks, least_score), instrument.analyze(reordered, least_score))
+}
+
+// A substance is only matched by the nearest of the lines that it was given, within the tolerance.
+pub fn build_and_analyze(
+  catalogues: [List<Int>],
+  range: (Int, Int),
+  tolerance: Int,
+  peaks: [Int],
+  least_score: Int,
+) -> Analysis {
+  claim if succeeds {
+    every substance in result.substances {
+      every each in substance.matches {
+        (wavelengths, peak, wavelength) =
+          (catalogues[substance.catalogue], peaks[each.peak], each.line.wavelength)
+        is_first_of(wavelengths, each.line)
+          and range.0 <= peak <= range.1
+          and peak - tolerance <= wavelength <= peak + tolerance
+          and every other in wavelengths { other == wavelength or beats(wavelength, other, peak) }
+      }
+    }
+  }
+
+  Instrument.new(Index.new(catalogues), range.0, range.1, tolerance).analyze(peaks, least_score)
 }
