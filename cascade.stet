@@ -27,6 +27,7 @@ pub type Cascade<E: Encoding> {
   claim @catalogues.size <= @links.size <= @blocks.size < E.Count.limit
   claim @level_starts.size <= @catalogues.size / max_stretches + 1
   claim is_chain(@links, 0, @catalogues, @blocks, @encoding)
+  claim @blocks.size == end_at(@links, 0)
   claim has_starts(@level_starts, @links, 0)
   claim @top.samples.size == @stretch_count
   claim every stretch in 0..@stretch_count {
@@ -143,11 +144,21 @@ pub inline fn Cascade.level_count(self) -> Int { @stretch_count * @stretch_lengt
 
 // Returns the blocks of one level. The levels are stored last first.
 pub fn Cascade.blocks_of(self, depth: Size) -> [E.Stored] {
+  spec level = @level(depth)
+
+  proved require depth < @catalogues.size
+  claim result.size == level.full_count() + 1
+  claim every number in 0..result.size { @encoding.is_stored(result[number], level, number) }
+
+  proof level_is_placed(self, depth)
   end = if depth == 0 { @blocks.size } else { @start_of(depth - 1) }
   @blocks[@start_of(depth)..end]
 }
 
 fn Cascade.start_of(self, depth: Size) -> Int {
+  proved require depth < @links.size
+  claim result == @links[depth].start
+
   @level_starts[depth % @stretch_length()][depth / @stretch_length()].value()
 }
 

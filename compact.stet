@@ -7,12 +7,13 @@
 part proofs/compact
 
 import ./cascade {
-  Cascade, catalogue_at, idle_lane_stays, is_done, step_finds_block, top_leads_to_stretches,
+  Cascade, catalogue_at, idle_lane_stays, is_done, level_holds_catalogue, step_finds_block,
+  top_leads_to_stretches,
 }
 import ./level { Block, Counter, Encoding, block_size, key_count, stored_slots }
 import ./line { Line, are_answers, is_answer, is_nearest, line_count }
 import ./proofs/bits { ones_below }
-import ./proofs/keys { are_ascending }
+import ./proofs/keys { are_ascending, has_same_lines, is_ascending }
 import ./proofs/merged { Level, can_store }
 import ./top { max_stretches, rank_in }
 
@@ -423,20 +424,58 @@ pub simd fn Compact.nearest(self, peak: Int) -> List<Line?> {
 // Returns each catalogue's wavelengths in order, without repeats. This layout keeps no copy of
 // them, so they're read back from the blocks.
 pub fn Compact.distinct_wavelengths(self) -> List<List<Int>> {
-  var lists =
-    List.filled_by(@catalogue_count, depth => { unpack(@cascade.blocks_of(depth), @shortest) })
+  claim result.size == @catalogues().size
+  claim every depth in 0..result.size { has_same_lines(result[depth], @catalogues()[depth]) }
+
+  var lists = List<List<Int>>()
+  for depth in 0..@catalogue_count {
+    invariant lists.size == depth
+    invariant every d in 0..depth {
+      @catalogues()[d].is_empty() or has_same_lines(lists[d], @catalogues()[d])
+    }
+
+    proof level_holds_catalogue(@cascade, depth)
+    lists.push(unpack(@cascade.blocks_of(depth), @shortest, proof_only(@cascade.level(depth))))
+  }
 
   // An empty catalogue's blocks look like those of one line at the shortest wavelength.
-  for depth in @empty_catalogues { lists[depth] = [] }
+  for done, depth in @empty_catalogues {
+    invariant lists.size == @catalogue_count
+    invariant every d in 0..lists.size {
+      if not @catalogues()[d].is_empty() or @empty_catalogues[..done].has(d) {
+        has_same_lines(lists[d], @catalogues()[d])
+      }
+    }
+
+    lists[depth] = []
+  }
+
   lists
 }
 
 // Returns the distinct wavelengths that a level's entries lead to.
-fn unpack(blocks: [PackedBlock], shortest: Origin) -> List<Int> {
+fn unpack(blocks: [PackedBlock], shortest: Origin, level: ProofOnly<Level<u32>>) -> List<Int> {
+  proved require can_store(level, Packing { shortest }), blocks.size == level.full_count() + 1
+  proved require every number in 0..blocks.size {
+    is_packed(blocks[number].words, level, number, shortest)
+  }
+
+  claim level.wavelengths.is_empty() or has_same_lines(result, level.wavelengths) by {
+    all_lines_are_read(result, level, shortest)
+  }
+
   var wavelengths = List<Int>()
-  for block in blocks {
+  for number, block in blocks {
+    invariant are_read(wavelengths, level, number * block_size)
+
     var offset = block.words[6]
     for slot in 0..block_size {
+      invariant are_read(wavelengths, level, number * block_size + slot)
+      invariant slot == block_size
+        or offset == offset_at(level, number * block_size + slot, shortest)
+
+      proof key_gives_next_offset(level, number * block_size + slot, shortest)
+      proof entry_is_read(wavelengths, level, number * block_size + slot, shortest)
       wavelength = shortest + Int(offset)
       if wavelengths.last() != wavelength { wavelengths.push(wavelength) }
       if slot < key_count and leads_on(block.words[7], slot) { offset = block.words[slot] - offset }

@@ -10,7 +10,7 @@ part instrument
 import ./compact { Compact, are_ordinary }
 import ./level
 import ./line { are_answers, line_count }
-import ./optics { Optics }
+import ./optics { Optics, repeats_are_ignored }
 import ./proofs/keys { is_ascending }
 import ./rounds { Fate, Winner, has_no_clash, may_match, run_rounds }
 import ./top

@@ -40,12 +40,27 @@ pub fn Instrument.new(index: Index, shortest: Int, longest: Int, tolerance: Int)
       and result.optics == Optics { shortest, longest, tolerance }
   }
 
+  claim if succeeds {
+    every catalogue, lines in index.catalogues() {
+      result.chances[catalogue] == result.optics.share_near(lines)
+    }
+  }
+
   if shortest > longest { fail :reversed_range }
   if tolerance < 0 { fail :negative_tolerance }
 
   optics = Optics { shortest, longest, tolerance }
   chances = match index.layout {
-    :compact(compact) => optics.chances(compact.distinct_wavelengths())
+    :compact(compact) => {
+      distinct = compact.distinct_wavelengths()
+      prove every c in 0..distinct.size {
+        optics.share_near(distinct[c]) == optics.share_near(index.catalogues()[c])
+      } by {
+        repeats_are_ignored(optics, distinct[c], index.catalogues()[c])
+      }
+
+      optics.chances(distinct)
+    }
     :wide(wide) => optics.chances(wide.catalogues)
   }
 

@@ -11,7 +11,7 @@ import ./proofs/merged { Level, block_gives_ranks }
 import ./top { max_stretches, rank_in }
 
 pub type Wide { cascade: Cascade<Unpacked>, pub readonly catalogues: List<List<Int>> }
-  claim @cascade.catalogues == @catalogues
+  claim @cascade.catalogues == @catalogues and are_ascending(@catalogues)
 
 pub fn Wide.new(catalogues: [List<Int>]) -> Wide {
   proved require are_ascending(catalogues)

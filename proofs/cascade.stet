@@ -16,6 +16,11 @@ spec fn sample_at<W: Word>(links: [Link<W>], depth: Int) -> [W] {
   if 0 <= depth < links.size { links[depth].sample } else { [] }
 }
 
+// The index after a level's last block.
+spec fn end_at<W: Word>(links: [Link<W>], depth: Int) -> Int {
+  if 0 <= depth < links.size { links[depth].start + links[depth].sample.size + 1 } else { 0 }
+}
+
 pub spec fn catalogue_at(catalogues: [List<Int>], depth: Int) -> [Int] {
   if 0 <= depth < catalogues.size { catalogues[depth] } else { [] }
 }
@@ -60,7 +65,7 @@ spec fn is_chain<E: Encoding>(
     is_placed(links[depth], blocks, encoding)
       and links[depth].level.wavelengths == catalogue_at(catalogues, depth)
       and links[depth].level.borrowed == sample_at(links, depth + 1)
-      and (depth + 1 < links.size or links[depth].start == 0)
+      and links[depth].start == end_at(links, depth + 1)
   }
 }
 
@@ -74,6 +79,7 @@ spec fn is_built_from<E: Encoding>(
 ) -> Bool {
   full_count = blocks.size - (links.size - first)
   is_chain(links, first, catalogues, blocks, encoding)
+    and blocks.size == end_at(links, first)
     and full_count >= 0
     and 6 * full_count + sample_at(links, first).size <= lines_from(catalogues, first)
 }
@@ -220,6 +226,26 @@ pub proof fn step_finds_block<E: Encoding>(
   // Without this, the lemma is only proved for this package's own encodings.
   prove cascade.level_starts[step][stretch].value() == link.start
   merged.rank_picks_block(link.level, link.sample, peak, number)
+}
+
+pub proof fn level_holds_catalogue<E: Encoding>(cascade: Cascade<E>, depth: Int) {
+  require 0 <= depth < cascade.catalogues.size
+  claim can_store(cascade.level(depth), cascade.encoding)
+  claim cascade.level(depth).wavelengths == cascade.catalogues[depth]
+
+  level_is_placed(cascade, depth)
+}
+
+// A level's blocks end where those of the level before it start.
+proof fn level_is_placed<E: Encoding>(cascade: Cascade<E>, depth: Int) {
+  require 0 <= depth < cascade.links.size
+
+  spec link = cascade.links[depth]
+
+  claim is_placed(link, cascade.blocks, cascade.encoding)
+    and identical(cascade.level(depth), link.level)
+  claim end_at(cascade.links, depth)
+    == if depth == 0 { cascade.blocks.size } else { cascade.links[depth - 1].start }
 }
 
 // A lane with no stretch starts each step at block 0, whose level borrows nothing.

@@ -283,3 +283,41 @@ proof fn rank_is_nearest(
   // Every reach is between the two ends, so moving the peak doesn't take it past one.
   keys.first_to_reach_is_nearest(level.wavelengths, peak, position)
 }
+
+// Whether these are the wavelengths that a level's first `count` entries lead to.
+spec fn are_read(found: [Int], level: Level<u32>, count: Int) -> Bool {
+  opaque
+
+  lines = level.wavelengths
+  if lines.is_empty() { return true }
+  if count <= 0 { return found.is_empty() }
+  position = min(level.own_before(count - 1), level.own.size)
+  0 <= position < lines.size
+    and found.last() == lines[position]
+    and is_ascending(found)
+    and (every line in found { lines.has(line) })
+    and every i in 0..position + 1 { found.has(lines[i]) }
+}
+
+// An entry leads to the same line as the one before it or to the next, so none is skipped.
+proof fn entry_is_read(found: [Int], level: Level<u32>, entry: Int, shortest: Int) {
+  spec wavelength = shortest + offset_at(level, entry, shortest)
+
+  require can_store(level, Packing { shortest }), entry >= 0, are_read(found, level, entry)
+
+  claim if found.last() == wavelength {
+    are_read(found, level, entry + 1)
+  } else {
+    are_read(found + [wavelength], level, entry + 1)
+  }
+}
+
+proof fn all_lines_are_read(found: [Int], level: Level<u32>, shortest: Int) {
+  spec count = (level.full_count() + 1) * block_size
+
+  require can_store(level, Packing { shortest }), are_read(found, level, count)
+
+  claim level.wavelengths.is_empty() or has_same_lines(found, level.wavelengths)
+
+  merged.padding_comes_last(level, count - 1)
+}

@@ -32,6 +32,15 @@ pub spec fn are_ascending(catalogues: [List<Int>]) -> Bool {
   every depth in 0..catalogues.size { is_ascending(catalogues[depth]) }
 }
 
+// Whether these are a catalogue's wavelengths in order, apart from its repeats.
+pub spec fn has_same_lines(found: [Int], wavelengths: [Int]) -> Bool {
+  opaque
+
+  is_ascending(found)
+    and (every line in found { wavelengths.has(line) })
+    and every line in wavelengths { found.has(line) }
+}
+
 // Whether this is a catalogue that the encoding can make keys for.
 pub spec fn can_encode<E: Encoding>(wavelengths: [Int], encoding: E) -> Bool {
   is_ascending(wavelengths) and every i in 0..wavelengths.size { encoding.covers(wavelengths[i]) }

@@ -36,3 +36,14 @@ proof fn line_adds_its_stretch(optics: Optics, lines: [Int], at: Int, counted_to
     stretch_adds(optics, lines, start, end, true)
   }
 }
+
+pub proof fn repeats_are_ignored(optics: Optics, found: [Int], wavelengths: [Int]) {
+  require keys.has_same_lines(found, wavelengths)
+  claim optics.share_near(found) == optics.share_near(wavelengths)
+
+  count_same(
+    range_list(optics.shortest, optics.longest + 1),
+    each => optics.is_near(found, each),
+    each => optics.is_near(wavelengths, each),
+  )
+}

@@ -15,7 +15,7 @@ stet prove --thorough
 
 # Its own claims about an answer need no steps, and no thorough search.
 cat > src/main.stet <<'END'
-import lab/emission { Index, Line }
+import lab/emission { Analysis, Index, Instrument, Line }
 
 pub fn nearest_in_one(wavelengths: List<Int>, peak: Int) -> Line? {
   claim if succeeds { (result is none) == wavelengths.is_empty() }
@@ -44,7 +44,19 @@ pub fn nearest_in(index: Index, catalogue: Size, peak: Int) -> Line? {
   index.nearest(peak)[catalogue]
 }
 
+pub fn analyze(catalogues: [List<Int>], peaks: [Int]) -> Analysis {
+  claim if succeeds {
+    every substance in result.substances {
+      substance.catalogue < catalogues.size
+        and every each in substance.matches { each.peak < peaks.size }
+    }
+  }
+
+  Instrument.new(Index.new(catalogues), 0, 99, 2).analyze(peaks, 1)
+}
+
 fn main() {
+  Console.print("{analyze([[1]], [2]).unexplained}")
   Console.print("{nearest_in_one([1], 2) == nearest_in(Index.new([[1]]), 0, 2)}")
 }
 END
