@@ -46,6 +46,8 @@ pub fn Instrument.new(index: Index, shortest: Int, longest: Int, tolerance: Int)
     }
   }
 
+  claim terminates
+
   if shortest > longest { fail :reversed_range }
   if tolerance < 0 { fail :negative_tolerance }
 
@@ -134,6 +136,7 @@ pub fn Instrument.analyze(self, peaks: [Int], least_score: Int) -> Analysis fail
   }
 
   claim Index.nearest.calls.size <= peaks.size
+  claim terminates
 
   if least_score < 1 { fail :least_score_too_low }
 

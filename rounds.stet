@@ -90,8 +90,10 @@ pub fn run_rounds(
   requests = gather_requests(index, optics, chances.size, peaks)
   var fates: List<Fate> = peaks.map(peak => if optics.measures(peak) { :open } else { :set_aside })
   var winners = List<Winner>(), most_matches = requests.map(list => list.size)
-  while find_winner(requests, chances, fates, least_score, edit most_matches) is some(winner) {
-    invariant fates.size == peaks.size and most_matches.size == chances.size
+  for round in 0..chances.size {
+    invariant winners.size == round
+      and fates.size == peaks.size
+      and most_matches.size == chances.size
     invariant every earlier in winners {
       earlier.catalogue < chances.size
         and earlier.score >= least_score
@@ -103,7 +105,8 @@ pub fn run_rounds(
       fates[rank].suits(peaks[rank], index.catalogues(), optics, winners)
     }
 
-    close_peaks(find_matches(requests[winner.catalogue], fates), winners.size, edit fates)
+    winner = find_winner(requests, chances, fates, least_score, edit most_matches) else break
+    close_peaks(find_matches(requests[winner.catalogue], fates), round, edit fates)
 
     // With no matches, it can't reach the least score again.
     most_matches[winner.catalogue] = 0
