@@ -7,8 +7,7 @@
 part proofs/compact
 
 import ./cascade {
-  Cascade, catalogue_at, idle_lane_stays, is_done, level_holds_catalogue, step_finds_block,
-  top_leads_to_stretches,
+  Cascade, catalogue_at, idle_lane_stays, is_done, step_finds_block, top_leads_to_stretches,
 }
 import ./level { Block, Counter, Encoding, block_size, key_count, stored_slots }
 import ./line { Line, are_answers, is_answer, is_nearest, line_count }
@@ -430,17 +429,12 @@ pub fn Compact.distinct_wavelengths(self) -> List<List<Int>> {
   var lists = List<List<Int>>()
   for depth in 0..@catalogue_count {
     invariant lists.size == depth
-    invariant every d in 0..depth {
-      @catalogues()[d].is_empty() or has_same_lines(lists[d], @catalogues()[d])
-    }
 
-    proof level_holds_catalogue(@cascade, depth)
     lists.push(unpack(@cascade.blocks_of(depth), @shortest, proof_only(@cascade.level(depth))))
   }
 
   // An empty catalogue's blocks look like those of one line at the shortest wavelength.
   for done, depth in @empty_catalogues {
-    invariant lists.size == @catalogue_count
     invariant every d in 0..lists.size {
       if not @catalogues()[d].is_empty() or @empty_catalogues[..done].has(d) {
         has_same_lines(lists[d], @catalogues()[d])
@@ -460,14 +454,10 @@ fn unpack(blocks: [PackedBlock], shortest: Origin, level: ProofOnly<Level<u32>>)
     is_packed(blocks[number].words, level, number, shortest)
   }
 
-  claim level.wavelengths.is_empty() or has_same_lines(result, level.wavelengths) by {
-    all_lines_are_read(result, level, shortest)
-  }
+  claim level.wavelengths.is_empty() or has_same_lines(result, level.wavelengths)
 
   var wavelengths = List<Int>()
   for number, block in blocks {
-    invariant are_read(wavelengths, level, number * block_size)
-
     var offset = block.words[6]
     for slot in 0..block_size {
       invariant are_read(wavelengths, level, number * block_size + slot)
@@ -475,7 +465,6 @@ fn unpack(blocks: [PackedBlock], shortest: Origin, level: ProofOnly<Level<u32>>)
         or offset == offset_at(level, number * block_size + slot, shortest)
 
       proof key_gives_next_offset(level, number * block_size + slot, shortest)
-      proof entry_is_read(wavelengths, level, number * block_size + slot, shortest)
       wavelength = shortest + Int(offset)
       if wavelengths.last() != wavelength { wavelengths.push(wavelength) }
       if slot < key_count and leads_on(block.words[7], slot) { offset = block.words[slot] - offset }

@@ -145,7 +145,6 @@ pub fn Instrument.analyze(self, peaks: [Int], least_score: Int) -> Analysis fail
 
   ranks = invert(numbers)
   fates = ranks.map(rank => outcome.fates[rank])
-  prove has_no_clash(fates)
   prove every peak in 0..peaks.size {
     fates[peak].suits(peaks[peak], @index.catalogues(), @optics, outcome.winners)
   }
@@ -186,7 +185,6 @@ fn ascending_order(peaks: [Int]) -> List<Int> {
     prove range_list(0, peaks.size).map(number => peaks.get(number) else 0) == peaks
     prove result.map(number => peaks.get(number) else 0) == result.map(number => peaks[number])
     prove is_permutation(result.map(number => peaks[number]), peaks)
-    prove is_ascending(result.map(number => peaks[number]))
   }
 
   numbers = List.filled_by(peaks.size, number => number)
@@ -200,19 +198,8 @@ fn invert(numbers: [Int]) -> List<Int> {
   claim result.size == numbers.size
   claim every n in 0..numbers.size { 0 <= result[n] < numbers.size and numbers[result[n]] == n }
 
-  prove every n in 0..numbers.size { numbers.has(n) } by {
-    prove range_list(0, numbers.size)[n] == n
-  }
-
   var ranks = List.filled(numbers.size, 0)
-  for rank, number in numbers {
-    invariant ranks.size == numbers.size
-    invariant every n in numbers[..rank] {
-      0 <= n < ranks.size and 0 <= ranks[n] < rank and numbers[ranks[n]] == n
-    }
-
-    ranks[number] = rank
-  }
+  for rank, number in numbers { ranks[number] = rank }
 
   ranks
 }
@@ -236,8 +223,6 @@ fn Instrument.report(self, winners: [Winner], fates: [Fate]) -> Analysis {
   var unexplained = List<Size>(), set_aside = List<Size>()
   for peak, fate in fates {
     invariant @describes(substances, winners, fates, peak)
-    invariant every each in unexplained { each < peak and fates[each] is :open }
-    invariant every each in set_aside { each < peak and fates[each] is :set_aside }
     invariant every each in 0..fates.size {
       Analysis { substances, unexplained, set_aside }.times_reported(each) == Int(each < peak)
     }

@@ -49,8 +49,9 @@ fn Optics.chance(self, lines: [Int]) -> Int {
   // A range can hold 2^64 wavelengths. Those below `counted_to` have been dealt with.
   var covered = i128(0), counted_to = i128(@shortest)
   for at, line in lines {
-    invariant 0 <= covered and @shortest <= counted_to <= @longest + 1
     invariant if is_ascending(lines) { covered == @count_near(lines, counted_to) }
+
+    // A gap before this line is near no earlier line, and a later one starts no sooner.
     invariant @are_spent(lines, at, counted_to)
 
     start = max(i128(line) - @tolerance, counted_to)

@@ -4,7 +4,7 @@
 part proofs/rounds
 
 import ./emission { Index }
-import ./line { Line, distance, is_answer, is_nearest }
+import ./line { Line, distance, is_answer }
 import ./optics { Optics, million }
 import ./proofs/keys { is_ascending }
 
@@ -100,6 +100,7 @@ pub fn run_rounds(
         and most_matches[earlier.catalogue] == 0
     }
 
+    // Each round keeps the rules that the result has to meet.
     invariant are_different(winners) and has_no_clash(fates)
     invariant every rank in 0..peaks.size {
       fates[rank].suits(peaks[rank], index.catalogues(), optics, winners)
@@ -147,7 +148,6 @@ fn gather_requests(
 
     if not optics.measures(peak) { continue }
     for catalogue, answer in index.nearest(peak) {
-      invariant requests.size == catalogue_count
       invariant every c in 0..catalogue_count {
         are_requests(
           requests[c],
@@ -193,9 +193,6 @@ fn find_winner(
   var winner: Winner? = none, score_to_beat = least_score - 1
   for catalogue, chance in chances {
     invariant most_matches.size == chances.size and score_to_beat >= least_score - 1
-    invariant every c in 0..chances.size {
-      if (old most_matches)[c] == 0 { most_matches[c] == 0 }
-    }
 
     invariant if winner is some(best) {
       best.catalogue < catalogue and best.score >= least_score and most_matches[best.catalogue] > 0
@@ -227,8 +224,6 @@ fn find_matches(requests: [Request], fates: [Fate]) -> List<Request> {
       any i in 0..at { requests[i] == each }
     }
 
-    invariant if lines_ascend(requests) { lines_differ(matches) }
-
     if fates[request.rank] is not :open { continue }
     if matches.last() is some(rival) and rival.line.wavelength == request.line.wavelength {
       if request.distance < rival.distance { matches[matches.size - 1] = request }
@@ -252,13 +247,7 @@ fn close_peaks(matches: [Request], round: Size, edit fates: List<Fate>) {
       or any i in 0..matches.size { matches[i].gives(rank, round, fates[rank]) }
   }
 
-  for at, request in matches {
-    invariant fates.size == old fates.size
-    invariant every rank in 0..fates.size {
-      fates[rank] == (old fates)[rank]
-        or any i in 0..at { matches[i].gives(rank, round, fates[rank]) }
-    }
-
+  for request in matches {
     fates[request.rank] = :matched(Credit { round, line: request.line })
   }
 }

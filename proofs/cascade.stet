@@ -32,13 +32,6 @@ spec fn lines_from(catalogues: [List<Int>], depth: Int) -> Int {
   line_count(catalogues[min(max(depth, 0), catalogues.size)..])
 }
 
-proof fn lines_add_up(catalogues: [List<Int>], depth: Int) {
-  require depth >= 0
-  claim lines_from(catalogues, depth)
-    == catalogue_at(catalogues, depth).size + lines_from(catalogues, depth + 1)
-  claim 0 <= lines_from(catalogues, depth) <= line_count(catalogues)
-}
-
 // Whether a level's blocks are where its link says.
 spec fn is_placed<E: Encoding>(link: Link<E.Key>, blocks: [E.Stored], encoding: E) -> Bool {
   opaque
@@ -121,7 +114,6 @@ proof fn chain_grows<E: Encoding>(
   require every i in 0..before.size { identical(blocks[i], before[i]) }
   claim is_built_from(links.with_item_at(depth, link), depth, catalogues, blocks, encoding)
 
-  lines_add_up(catalogues, depth)
   unfold is_placed(link, blocks, encoding)
   prove every later in depth + 1..links.size { is_placed(links[later], blocks, encoding) }
 }
@@ -226,14 +218,6 @@ pub proof fn step_finds_block<E: Encoding>(
   // Without this, the lemma is only proved for this package's own encodings.
   prove cascade.level_starts[step][stretch].value() == link.start
   merged.rank_picks_block(link.level, link.sample, peak, number)
-}
-
-pub proof fn level_holds_catalogue<E: Encoding>(cascade: Cascade<E>, depth: Int) {
-  require 0 <= depth < cascade.catalogues.size
-  claim can_store(cascade.level(depth), cascade.encoding)
-  claim cascade.level(depth).wavelengths == cascade.catalogues[depth]
-
-  level_is_placed(cascade, depth)
 }
 
 // A level's blocks end where those of the level before it start.

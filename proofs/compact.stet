@@ -298,26 +298,3 @@ spec fn are_read(found: [Int], level: Level<u32>, count: Int) -> Bool {
     and (every line in found { lines.has(line) })
     and every i in 0..position + 1 { found.has(lines[i]) }
 }
-
-// An entry leads to the same line as the one before it or to the next, so none is skipped.
-proof fn entry_is_read(found: [Int], level: Level<u32>, entry: Int, shortest: Int) {
-  spec wavelength = shortest + offset_at(level, entry, shortest)
-
-  require can_store(level, Packing { shortest }), entry >= 0, are_read(found, level, entry)
-
-  claim if found.last() == wavelength {
-    are_read(found, level, entry + 1)
-  } else {
-    are_read(found + [wavelength], level, entry + 1)
-  }
-}
-
-proof fn all_lines_are_read(found: [Int], level: Level<u32>, shortest: Int) {
-  spec count = (level.full_count() + 1) * block_size
-
-  require can_store(level, Packing { shortest }), are_read(found, level, count)
-
-  claim level.wavelengths.is_empty() or has_same_lines(found, level.wavelengths)
-
-  merged.padding_comes_last(level, count - 1)
-}

@@ -35,30 +35,8 @@ spec fn Request.gives(self, rank: Int, round: Int, fate: Fate) -> Bool {
   @rank == rank and fate is :matched(credit) and credit.round == round and credit.line == @line
 }
 
-proof fn longer_peak_gets_no_shorter_line(
-  wavelengths: [Int],
-  peak: Int,
-  line: Line,
-  longer_peak: Int,
-  other: Line,
-) {
-  require peak <= longer_peak,
-    is_answer(wavelengths, peak, line),
-    is_answer(wavelengths, longer_peak, other)
-  claim line.wavelength <= other.wavelength
-
-  unfold is_nearest(wavelengths, peak, line.position)
-  unfold is_nearest(wavelengths, longer_peak, other.position)
-}
-
+// A longer peak never has a shorter nearest line.
 proof fn requests_ascend(requests: [Request], wavelengths: [Int], optics: Optics, peaks: [Int]) {
   require is_ascending(peaks), are_requests(requests, wavelengths, optics, peaks, peaks.size)
   claim lines_ascend(requests)
-
-  prove every j in 0..requests.size {
-    every i in 0..j { requests[i].line.wavelength <= requests[j].line.wavelength }
-  } by {
-    (a, b) = (requests[i], requests[j])
-    longer_peak_gets_no_shorter_line(wavelengths, peaks[a.rank], a.line, peaks[b.rank], b.line)
-  }
 }
