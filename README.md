@@ -145,6 +145,11 @@ The compact layout takes about 6 bytes for each line and 40 for each catalogue, 
 about 19 and 100. The top list grows when there are few catalogues, up to 3 more bytes a line in the
 compact layout and 5 in the wide one.
 
+`sh test/whole_flames.sh` times a thousand flames of 60 peaks against the day's catalogues. Setting up
+takes about 15 ms, and the flames about 0.5 s at a tolerance of 5 pm, or 1.1 s at 5,000 pm. Setting up
+from the compact layout briefly takes up to 16 bytes a line. A flame takes 32 to 64 bytes each time
+that a catalogue has a line within the tolerance of a peak.
+
 ## What's proved, and what's tested
 
 These are proved of `Index.new` and `Index.nearest`, for all catalogues and peaks, in both layouts.
@@ -179,6 +184,25 @@ also checks that a query's time for each catalogue hardly grows with a thousand 
 32 times the catalogues. The times above are only measured, and the bytes there are worked out from
 the layouts.
 
+These are proved of `Instrument.new` and `Instrument.analyze`, in instrument.stet and laws.stet.
+- A reversed range, a negative tolerance and a least score under 1 each get their own refusal, and
+  nothing else is refused.
+- Each chance is exactly the share that's described above, in both layouts.
+- Every peak is reported exactly once, and it's set aside exactly when it's outside the range.
+- A match is that substance's own nearest line to the peak, within the tolerance, and no line or
+  substance is credited twice.
+- Reordering the peaks never changes the substances named, their order or their scores.
+- A substance is reported with its own chance, and a score that reaches the least score.
+- Both calls end, and a flame makes no more lookups than it has peaks.
+
+Those don't say that anything is ever named. Which peak a line matches, what a score comes to, which
+catalogue wins a round, when the rounds stop, the order of the lists, and that neither call panics,
+are only tested, by examples and against the slow model in tests/. The work of setting up and the rest
+of a flame's work are only tested too, on the same five shapes.
+
+Your own proofs get two facts from `Index.nearest` with no steps: a line's position is in range, and
+only an empty catalogue gives `none`. They can name an index's catalogues as `index.catalogues()`.
+
 The lemmas are in proofs/, and none of them is compiled. Read keys.stet first, for why a peak's rank
 among the midpoints is its answer, and then merged.stet, for why the bridges give that rank.
 
@@ -191,4 +215,5 @@ layout with the wide one. The other scripts in test/ are:
 | full_size.sh | All 50 million of bench/main.stet's answers. |
 | largest.sh | Both sides of the compact layout's limit on a catalogue's length. |
 | most_lines.sh | Both sides of its limit on the total number of lines. This needs 4 GB of memory. |
-| importer.sh | That a program which adds this package can be proved. |
+| importer.sh | That a program which adds this package can be proved, with claims of its own about the answers. |
+| whole_flames.sh | That a thousand flames take under 10 s, and the tally of what they name. |
