@@ -1,7 +1,10 @@
 # Notes
 
 ## Open questions
-None.
+- Is it right that echoes are found from the shortest peak to the longest? The ticket takes peaks
+  "one after another", and all its cases ascend. Taking them as given would break rule 10: with the
+  catalogue [100], tolerance 0 and resolution 3, the flame [100, 102] would name it and [102, 100]
+  wouldn't. So both keep 100, and putting the best reading of a peak first doesn't get it kept.
 
 ## Rules that must always hold
 1. I get the line that a separate binary search of each catalogue would give me, even with
@@ -20,10 +23,15 @@ None.
 10. Reordering my peaks never changes the substances named, their order or their scores.
 11. A flame looks each peak up once at most, and its other work doesn't grow with the number of
     lines. Setting up an instrument takes time in proportion to the lines and catalogues.
+12. An echo is never matched or listed as unexplained, and never counts in a score.
+13. With a resolution of 0, or none given, no peak is an echo, not even a repeated one, so every
+    answer is as it was before there were resolutions.
 
 ## Other rules
 - Zero and negative wavelengths are accepted, so offsets from a reference line work too.
 - An index of no catalogues is allowed, and answers every peak with an empty list. Its instruments
   name nothing.
 - A reversed range is refused for its range, even if the tolerance is negative too.
+- A negative resolution is only refused as such if the range and the tolerance are accepted.
+- A flame of 100,000 peaks takes about as long with a resolution as without one, or less.
 - A flame of no peaks gives three empty lists, but a least score under 1 is still refused.
