@@ -3,7 +3,7 @@
 part of emission
 
 // Why an instrument or a flame was refused.
-pub type Refusal = reversed_range | negative_tolerance | least_score_too_low
+pub type Refusal = reversed_range | negative_tolerance | least_score_too_low | negative_resolution
 
 Refusal is Shown {
   fn text(self) -> Text {
@@ -11,11 +11,13 @@ Refusal is Shown {
       :reversed_range => "the range's shortest wavelength is longer than its longest"
       :negative_tolerance => "the tolerance is negative"
       :least_score_too_low => "the least score is under 1"
+      :negative_resolution => "the resolution is negative"
     }
   }
 }
 
-// A range and a tolerance for an index. It shares the index's memory, and may outlive it.
+// A range, a tolerance and a resolution for an index. It shares the index's memory, and may outlive
+// it.
 pub type Instrument {
   index: Index,
   optics: Optics,
@@ -27,17 +29,30 @@ pub type Instrument {
   claim @chances.size == @index.catalogues().size and every chance in @chances { chance >= 0 }
 
 // Sets up an instrument that measures from `shortest` to `longest`, both included, in time
-// proportional to the number of lines and catalogues.
-pub fn Instrument.new(index: Index, shortest: Int, longest: Int, tolerance: Int) -> Instrument
-    fails Refusal {
-  claim succeeds == (shortest <= longest and tolerance >= 0)
+// proportional to the number of lines and catalogues. A peak that's less than the resolution past
+// one that was kept is an echo, so a resolution of 0 keeps every peak in the range.
+pub fn Instrument.new(
+  index: Index,
+  shortest: Int,
+  longest: Int,
+  tolerance: Int,
+  resolution: Int = 0,
+) -> Instrument fails Refusal {
+  claim succeeds == (shortest <= longest and tolerance >= 0 and resolution >= 0)
   claim if fails refusal {
-    refusal == if shortest > longest { Refusal.reversed_range } else { :negative_tolerance }
+    refusal
+      == if shortest > longest {
+        Refusal.reversed_range
+      } else if tolerance < 0 {
+        :negative_tolerance
+      } else {
+        :negative_resolution
+      }
   }
 
   claim if succeeds {
     result.index.catalogues() == index.catalogues()
-      and result.optics == Optics { shortest, longest, tolerance }
+      and result.optics == Optics { shortest, longest, tolerance, resolution }
   }
 
   claim if succeeds {
@@ -50,8 +65,9 @@ pub fn Instrument.new(index: Index, shortest: Int, longest: Int, tolerance: Int)
 
   if shortest > longest { fail :reversed_range }
   if tolerance < 0 { fail :negative_tolerance }
+  if resolution < 0 { fail :negative_resolution }
 
-  optics = Optics { shortest, longest, tolerance }
+  optics = Optics { shortest, longest, tolerance, resolution }
   chances = match index.layout {
     :compact(compact) => {
       distinct = compact.distinct_wavelengths()
@@ -72,8 +88,8 @@ pub fn Instrument.new(index: Index, shortest: Int, longest: Int, tolerance: Int)
 // What a flame holds. Peaks are numbered from 0 as they were given, and listed in that order.
 pub data Analysis {
   substances: List<Substance>,  // In the order that they were named.
-  unexplained: List<Size>,      // The peaks in the range that no substance matched.
-  set_aside: List<Size>,        // The peaks outside the range.
+  unexplained: List<Size>,      // The peaks that were kept, and that no substance matched.
+  set_aside: List<Size>,        // The peaks outside the range, and the echoes.
 }
 
 // A catalogue that was named. Its score is 1,000,000 for each match, less its chance times the
@@ -85,7 +101,8 @@ pub data Match { peak: Size, line: Line }
 
 // Names the catalogue with the highest score, takes away the peaks that it matched, and starts
 // again, until none reaches the least score. A least score of 5,000,000 means five matches beyond
-// luck. The peaks may be in any order, and may repeat.
+// luck. The peaks may be in any order, and may repeat. Echoes are set aside first, going from the
+// shortest peak to the longest, and through equal peaks in the order given.
 pub fn Instrument.analyze(self, peaks: [Int], least_score: Int) -> Analysis fails Refusal {
   claim succeeds == (least_score >= 1)
   claim if fails refusal { refusal == :least_score_too_low }

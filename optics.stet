@@ -8,10 +8,15 @@ import ./proofs/keys { are_ascending, is_ascending }
 pub const million = 1_000_000
 
 // The range includes both of its ends.
-pub data Optics { shortest: Int, longest: Int, tolerance: Int }
-  where shortest <= longest and tolerance >= 0
+pub data Optics { shortest: Int, longest: Int, tolerance: Int, resolution: Int }
+  where shortest <= longest and tolerance >= 0 and resolution >= 0
 
 pub fn Optics.measures(self, peak: Int) -> Bool { @shortest <= peak <= @longest }
+
+// Whether a peak is far enough past a shorter one not to be its echo.
+pub fn Optics.resolves(self, shorter: Int, peak: Int) -> Bool {
+  i128(peak) - shorter >= @resolution
+}
 
 // Returns how far a line is from a peak, or none if that's more than the tolerance.
 pub fn Optics.distance_if_near(self, line: Int, peak: Int) -> Int? {

@@ -87,8 +87,8 @@ pub fn run_rounds(
 
   claim Index.nearest.calls.size <= peaks.size
 
-  requests = gather_requests(index, optics, chances.size, peaks)
-  var fates: List<Fate> = peaks.map(peak => if optics.measures(peak) { :open } else { :set_aside })
+  var fates = starting_fates(optics, peaks)
+  requests = gather_requests(index, optics, chances.size, peaks, fates)
   var winners = List<Winner>(), most_matches = requests.map(list => list.size)
   for round in 0..chances.size {
     invariant winners.size == round
@@ -117,6 +117,21 @@ pub fn run_rounds(
   Outcome { winners, fates }
 }
 
+// Sets aside the peaks outside the range and the echoes, and opens the rest. The peaks ascend, so
+// of those that have been kept, the last is the nearest.
+fn starting_fates(optics: Optics, peaks: [Int]) -> List<Fate> {
+  var fates = List.filled(peaks.size, Fate.set_aside)
+  var last_kept: Int? = none
+  for rank, peak in peaks {
+    if not optics.measures(peak) { continue }
+    if last_kept is some(kept) and not optics.resolves(kept, peak) { continue }
+    fates[rank] = :open
+    last_kept = peak
+  }
+
+  fates
+}
+
 // Returns each catalogue's requests, in order of rank. A peak asks for the same lines in every
 // round, so this is the only time that it's looked up.
 fn gather_requests(
@@ -124,6 +139,7 @@ fn gather_requests(
   optics: Optics,
   catalogue_count: Size,
   peaks: [Int],
+  fates: [Fate],
 ) -> List<List<Request>> {
   spec catalogues = index.catalogues()
 
@@ -146,7 +162,7 @@ fn gather_requests(
       are_requests(requests[c], catalogues[c], optics, peaks, rank)
     }
 
-    if not optics.measures(peak) { continue }
+    if fates[rank] is not :open { continue }
     for catalogue, answer in index.nearest(peak) {
       invariant every c in 0..catalogue_count {
         are_requests(

@@ -126,12 +126,98 @@ test "each refusal has its own words" {
     "the range's shortest wavelength is longer than its longest",
     "the tolerance is negative",
     "the least score is under 1",
+    "the resolution is negative",
   ]
+}
+
+test "a negative resolution is refused, if the range and the tolerance are accepted" {
+  resolution = each(-1, lowest)
+  expect Instrument(Index([]), 5, 4, each(0, -1), resolution) fails Refusal.reversed_range
+  expect Instrument(Index([]), 5, 5, -1, resolution) fails Refusal.negative_tolerance
+  expect Instrument(Index([]), 5, 5, 0, resolution) fails Refusal.negative_resolution
+}
+
+test "echoes aren't credited to another substance, and don't count in a score" {
+  instrument = Instrument(Index([[100, 200], [103, 203]]), 0, 999, 2, resolution: 3)
+  expect instrument.chances == [10_000, 10_000]
+  expect instrument.analyze([100, 102, 200, 202], 1) == Analysis {
+    substances: [named(0, 10_000, 1_980_000, [(0, 100, 0), (2, 200, 1)])],
+    unexplained: [],
+    set_aside: [1, 3],
+  }
+}
+
+test "a peak is kept if it's exactly the resolution away, or there's no resolution" {
+  index = Index([[100, 200], [103, 203]])
+  instrument = each(
+    Instrument(index, 0, 999, 2, resolution: 2),
+    Instrument(index, 0, 999, 2, resolution: 0),
+    Instrument(index, 0, 999, 2),
+  )
+
+  expect instrument.analyze([100, 102, 200, 202], 1) == Analysis {
+    substances: [
+      named(0, 10_000, 1_960_000, [(0, 100, 0), (2, 200, 1)]),
+      named(1, 10_000, 1_980_000, [(1, 103, 0), (3, 203, 1)]),
+    ],
+    unexplained: [],
+    set_aside: [],
+  }
+}
+
+test "an echo has no echoes of its own" {
+  instrument = Instrument(Index([[10, 14]]), 0, 99, 1, resolution: 3)
+  expect instrument.analyze([10, 12, 14, 16, 50, 51], 1) == Analysis {
+    substances: [named(0, 60_000, 1_820_000, [(0, 10, 0), (2, 14, 1)])],
+    unexplained: [4],
+    set_aside: [1, 3, 5],
+  }
+}
+
+test "a peak outside the range has no echoes, and is in one list with them" {
+  instrument = Instrument(Index([[11]]), 10, 109, 2, resolution: 5)
+  expect instrument.analyze([8, 10, 11, 109, 110], 1) == Analysis {
+    substances: [named(0, 40_000, 920_000, [(1, 11, 0)])],
+    unexplained: [3],
+    set_aside: [0, 2, 4],
+  }
+}
+
+test "the first of equal peaks is kept" {
+  expect Instrument(Index([[1]]), 0, 2, 0, resolution: 1).analyze([1, 1, 1], 1) == Analysis {
+    substances: [named(0, 333_333, 666_667, [(0, 1, 0)])],
+    unexplained: [],
+    set_aside: [1, 2],
+  }
+}
+
+test "echoes are exact over all of Int's range" {
+  instrument = Instrument(Index([]), lowest, highest, 0, resolution: highest)
+  expect instrument.analyze([lowest, -2, -1, highest - 1, highest], 1)
+    == Analysis { substances: [], unexplained: [0, 2, 3], set_aside: [1, 4] }
+  expect instrument.analyze([highest, lowest], 1).unexplained == [0, 1]
+}
+
+// If the first that's given were kept, reordering the peaks would change what's named.
+test "the shortest of close peaks is kept, in any order" {
+  instrument = Instrument(Index([[100]]), 0, 999, 0, resolution: 3)
+  (peaks, kept, echo) = each(([100, 102], 0, 1), ([102, 100], 1, 0))
+  expect instrument.analyze(peaks, 1) == Analysis {
+    substances: [named(0, 1000, 999_000, [(kept, 100, 0)])],
+    unexplained: [],
+    set_aside: [echo],
+  }
+}
+
+test "an echo isn't matched, even if it's the only reading that's near a line" {
+  expect Instrument(Index([[100]]), 0, 999, 1, resolution: 3).analyze([98, 100], 1)
+    == Analysis { substances: [], unexplained: [0], set_aside: [1] }
 }
 
 // With so few values, lines often overlap, and distances and scores often tie.
 type Crowded = Int where -20 <= it <= 20
 type Tolerance = Int where 0 <= it <= 4
+type Resolution = Int where 1 <= it <= 8
 
 // A line that's far from the rest makes an index take the wide layout.
 fn in_each_layout(lists: [List<Crowded>]) -> List<List<Int>> {
@@ -152,15 +238,29 @@ test "any catalogues have the model's chances" (
 }
 
 fn instrument_for(setup: model.Setup) -> Instrument {
-  Instrument(Index(setup.catalogues), setup.shortest, setup.longest, setup.tolerance)
+  Instrument(
+    Index(setup.catalogues),
+    setup.shortest,
+    setup.longest,
+    setup.tolerance,
+    setup.resolution,
+  )
 }
 
 test "any flame gets the model's analysis" (
   lists: List<List<Crowded>>,
   flame: List<Crowded>,
   tolerance: Tolerance,
+  resolution: Resolution,
 ) {
-  setup = model.Setup { catalogues: in_each_layout(lists), shortest: -18, longest: 18, tolerance }
+  setup = model.Setup {
+    catalogues: in_each_layout(lists),
+    shortest: -18,
+    longest: 18,
+    tolerance,
+    resolution: each(0, resolution),
+  }
+
   (peaks, least_score) = (flame.map(peak => Int(peak)), each(1, 1_000_000))
   expect instrument_for(setup).analyze(peaks, least_score) == setup.analyze(peaks, least_score)
 }
@@ -182,6 +282,7 @@ test "a flame of many rounds gets the model's analysis, and the same scores in a
     shortest: origin + 25,
     longest: origin + 974,
     tolerance: rng.below(4),
+    resolution: each(0, 4),
   }
 
   instrument = instrument_for(setup)

@@ -3,7 +3,13 @@
 
 import emission { Analysis, Line, Match, Substance }
 
-pub data Setup { catalogues: List<List<Int>>, shortest: Int, longest: Int, tolerance: Int }
+pub data Setup {
+  catalogues: List<List<Int>>,
+  shortest: Int,
+  longest: Int,
+  tolerance: Int,
+  resolution: Int = 0,
+}
 
 fn distance(a: Int, b: Int) -> i128 { max(i128(a) - b, i128(b) - a) }
 
@@ -33,9 +39,14 @@ fn Setup.matches(self, lines: [Int], peaks: [Int], open: [Size]) -> List<Match> 
 
 pub fn Setup.analyze(self, peaks: [Int], least_score: Int) -> Analysis {
   var open = List<Size>(), set_aside = List<Size>(), substances = List<Substance>()
-  for number, peak in peaks {
-    if @shortest <= peak <= @longest { open.push(number) } else { set_aside.push(number) }
+  for (peak, number) in List.filled_by(peaks.size, i => (peaks[i], i)).sorted() {
+    is_kept = @shortest <= peak <= @longest
+      and not open.any(kept => distance(peaks[kept], peak) < @resolution)
+    if is_kept { open.push(number) } else { set_aside.push(number) }
   }
+
+  open.sort()
+  set_aside.sort()
 
   chances = @chances()
   loop {
