@@ -232,6 +232,16 @@ test "the work of a flame doesn't grow with the number of lines" {
   expect tasks.isolated(limits, f: () => instrument.analyze(peaks, 1).substances.size) > 0
 }
 
+// A resolution of 1 keeps every peak here. Comparing each with all those kept would be far too
+// slow.
+test "a flame of 100,000 peaks has the same limit on its work, whatever the resolution" {
+  (resolution, kept) = each((0, 100_000), (1, 100_000), (2, 50_000), (100_000, 1))
+  instrument = Instrument(Index([]), 0, 99_999, 0, resolution)
+  peaks = List.filled_by(100_000, i => i * 7919 % 100_000)
+  limits = tasks.Limits { cpu: :total(2us * peaks.size) }
+  expect tasks.isolated(limits, f: () => instrument.analyze(peaks, 1).unexplained.size) == kept
+}
+
 test "instruments share their index's memory" {
   catalogues = Shape.few.catalogues(each(units))
   limits = tasks.Limits { memory: 40 * catalogues.sum(list => list.size) }

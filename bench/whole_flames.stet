@@ -1,5 +1,6 @@
 // Times a thousand flames of 60 peaks against a million made-up lines in 500 catalogues. It exits
-// with 1 if that takes over 10 seconds, or if the tally of what's named is wrong.
+// with 1 if that takes over 10 seconds, or if the tally of what's named is wrong, or if a
+// resolution makes a flame of 100,000 peaks much slower.
 
 import emission { Analysis, Index, Instrument }
 import random
@@ -44,6 +45,23 @@ fn analyze_all(index: Index, batch: [Flame], tolerance: Int, least_score: Int) -
   analyses
 }
 
+// Returns the best time of three, since a busy machine can spoil one.
+fn time_long_flame(index: Index, peaks: [Int], resolution: Int) -> Duration {
+  instrument = Instrument.new(index, shortest, longest, 5 * picometre, resolution)
+  var times = List<Duration>(), echo_count = 0
+  for _ in 0..3 {
+    start = Clock.monotonic()
+    echo_count = instrument.analyze(peaks, 5_000_000).set_aside.size
+    times.push(Clock.monotonic() - start)
+  }
+
+  best = times.sorted()[0]
+  Console.print(
+    "{peaks.size} peaks, resolution {resolution} fm: {echo_count} echoes, {best.ms()} ms"
+  )
+  best
+}
+
 fn main() {
   var rng = random.new(1)
   catalogues = made_up_catalogues(edit rng)
@@ -69,5 +87,12 @@ fn main() {
   // The lowest least score makes the most rounds, and a wide tolerance the most requests.
   for tolerance in [0, 5, 500, 5000, 700_000] {
     _ = analyze_all(index, batch, tolerance * picometre, 1)
+  }
+
+  peaks = List.filled_by(100_000, _ => rng.between(shortest, longest))
+  without = time_long_flame(index, peaks, 0)
+  for resolution in [1, 5 * picometre, Int.max_value()] {
+    elapsed = time_long_flame(index, peaks, resolution)
+    if elapsed > without * 3 { fail TooSlow { elapsed } }
   }
 }
