@@ -5,14 +5,14 @@
 
 pub module
 
-part instrument
+part instrument, proofs/instrument
 
 import ./compact { Compact, are_ordinary }
 import ./level
 import ./line { are_answers, line_count }
 import ./optics { Optics, repeats_are_ignored }
 import ./proofs/keys { is_ascending }
-import ./rounds { Fate, Winner, has_no_clash, may_match, run_rounds }
+import ./rounds { Fate, Winner, are_sifted, has_no_clash, may_match, run_rounds }
 import ./top
 import ./wide { Wide, too_many_lines }
 

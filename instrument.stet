@@ -107,14 +107,21 @@ pub fn Instrument.analyze(self, peaks: [Int], least_score: Int) -> Analysis fail
   claim succeeds == (least_score >= 1)
   claim if fails refusal { refusal == :least_score_too_low }
 
-  // Every peak is reported exactly once, and it's set aside just if it's outside the range.
+  // Every peak is reported exactly once, and it's set aside just if it's outside the range or an
+  // echo.
   claim if succeeds {
     every peak in 0..peaks.size { result.times_reported(peak) == 1 }
   }
 
   claim if succeeds {
-    every peak in result.set_aside {
-      peak < peaks.size and not (@optics.shortest <= peaks[peak] <= @optics.longest)
+    every peak in result.set_aside { peak < peaks.size }
+  }
+
+  claim if succeeds {
+    every peak in 0..peaks.size {
+      result.set_aside.has(peak)
+        == (not (@optics.shortest <= peaks[peak] <= @optics.longest)
+          or result.is_echo(peaks, @optics.resolution, peak))
     }
   }
 
@@ -166,13 +173,27 @@ pub fn Instrument.analyze(self, peaks: [Int], least_score: Int) -> Analysis fail
     fates[peak].suits(peaks[peak], @index.catalogues(), @optics, outcome.winners)
   }
 
-  @report(outcome.winners, fates)
+  analysis = @report(outcome.winners, fates)
+  proof echoes_keep_their_numbers(@optics, peaks, numbers, ranks, outcome.fates, analysis)
+  analysis
 }
 
 spec fn Analysis.times_reported(self, peak: Int) -> Int {
   @substances.sum(substance => substance.matches.count(each => each.peak == peak))
     + @unexplained.count(each => each == peak)
     + @set_aside.count(each => each == peak)
+}
+
+// Whether a peak is less than the resolution from one that was kept, and that's shorter, or else is
+// equal and was given first.
+spec fn Analysis.is_echo(self, peaks: [Int], resolution: Int, peak: Int) -> Bool {
+  require 0 <= peak < peaks.size
+
+  any kept in 0..peaks.size {
+    not @set_aside.has(kept)
+      and (peaks[kept], kept) < (peaks[peak], peak)
+      and peaks[peak] - peaks[kept] < resolution
+  }
 }
 
 spec fn Analysis.names(self, winners: [Winner]) -> Bool {
@@ -204,6 +225,12 @@ fn ascending_order(peaks: [Int]) -> List<Int> {
     prove is_permutation(result.map(number => peaks[number]), peaks)
   }
 
+  claim every j in 0..result.size {
+    every i in 0..j {
+      (peaks[result[i]], result[i]) < (peaks[result[j]], result[j])
+    }
+  }
+
   numbers = List.filled_by(peaks.size, number => number)
   prove numbers == range_list(0, peaks.size)
   numbers.sorted_by(number => peaks[number])
@@ -226,6 +253,7 @@ fn Instrument.report(self, winners: [Winner], fates: [Fate]) -> Analysis {
   claim @describes(result.substances, winners, fates, fates.size)
   claim every peak in result.unexplained { peak < fates.size and fates[peak] is :open }
   claim every peak in result.set_aside { peak < fates.size and fates[peak] is :set_aside }
+  claim every peak in 0..fates.size { result.set_aside.has(peak) == (fates[peak] is :set_aside) }
   claim every peak in 0..fates.size { result.times_reported(peak) == 1 }
 
   var substances = winners.map(winner => {

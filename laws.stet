@@ -2,6 +2,8 @@
 // from line.stet's `is_answer`, so that a slip in that definition would show.
 
 import ./emission { Analysis, Index, Instrument, Line }
+import ./line { is_answer }
+import ./proofs/keys { is_ascending }
 
 pub fn build_and_ask(catalogues: [List<Int>], peak: Int) -> List<Line?> {
   claim succeeds == every wavelengths in catalogues { wavelengths.is_sorted() }
@@ -69,6 +71,7 @@ pub fn build_and_analyze(
   catalogues: [List<Int>],
   range: (Int, Int),
   tolerance: Int,
+  resolution: Int,
   peaks: [Int],
   least_score: Int,
 ) -> Analysis {
@@ -83,7 +86,67 @@ pub fn build_and_analyze(
           and every other in wavelengths { other == wavelength or beats(wavelength, other, peak) }
       }
     }
+  } by {
+    answer_beats_the_rest(catalogues[substance.catalogue], peaks[each.peak], each.line)
   }
 
-  Instrument.new(Index.new(catalogues), range.0, range.1, tolerance).analyze(peaks, least_score)
+  Instrument.new(Index.new(catalogues), range.0, range.1, tolerance, resolution)
+    .analyze(peaks, least_score)
+}
+
+proof fn answer_beats_the_rest(wavelengths: [Int], peak: Int, line: Line) {
+  require is_ascending(wavelengths), is_answer(wavelengths, peak, line)
+  claim is_first_of(wavelengths, line)
+  claim every other in wavelengths {
+    other == line.wavelength or beats(line.wavelength, other, peak)
+  }
+}
+
+// One broad peak is never used twice, and never lost altogether.
+pub fn analyze_with_resolution(
+  index: Index,
+  range: (Int, Int),
+  tolerance: Int,
+  resolution: Int,
+  peaks: [Int],
+  least_score: Int,
+) -> Analysis {
+  claim if succeeds {
+    every one in 0..peaks.size {
+      every other in 0..one {
+        if -resolution < peaks[one] - peaks[other] < resolution {
+          result.set_aside.has(one) or result.set_aside.has(other)
+        }
+      }
+    }
+  }
+
+  claim if succeeds {
+    every one in 0..peaks.size {
+      if range.0 <= peaks[one] <= range.1 and result.set_aside.has(one) {
+        any other in 0..peaks.size {
+          not result.set_aside.has(other) and -resolution < peaks[one] - peaks[other] < resolution
+        }
+      }
+    }
+  }
+
+  Instrument.new(index, range.0, range.1, tolerance, resolution).analyze(peaks, least_score)
+}
+
+// With no resolution, only the peaks outside the range are set aside, even if some are repeated.
+pub fn analyze_without_resolution(
+  index: Index,
+  range: (Int, Int),
+  tolerance: Int,
+  peaks: [Int],
+  least_score: Int,
+) -> Analysis {
+  claim if succeeds {
+    every number, peak in peaks {
+      result.set_aside.has(number) == (peak < range.0 or range.1 < peak)
+    }
+  }
+
+  Instrument.new(index, range.0, range.1, tolerance).analyze(peaks, least_score)
 }

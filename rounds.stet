@@ -26,7 +26,8 @@ pub spec fn may_match(wavelengths: [Int], optics: Optics, peak: Int, line: Line)
     and distance(line.wavelength, peak) <= optics.tolerance
 }
 
-// Whether the rules allow this fate for a peak.
+// Whether the rules allow this fate for a peak. Whether it's set aside depends on the other peaks
+// too, so `are_sifted` says that.
 pub spec fn Fate.suits(
   self,
   peak: Int,
@@ -35,11 +36,26 @@ pub spec fn Fate.suits(
   winners: [Winner],
 ) -> Bool {
   match self {
-    :set_aside => peak < optics.shortest or optics.longest < peak
+    :set_aside => true
     :open => optics.shortest <= peak <= optics.longest
     :matched(credit) => credit.round < winners.size
       and winners[credit.round].catalogue < catalogues.size
       and may_match(catalogues[winners[credit.round].catalogue], optics, peak, credit.line)
+  }
+}
+
+// Whether the peaks that are set aside are just those outside the range and the echoes.
+pub spec fn are_sifted(optics: Optics, peaks: [Int], fates: [Fate]) -> Bool {
+  fates.size == peaks.size and every rank in 0..peaks.size {
+    (fates[rank] is :set_aside) == should_set_aside(optics, peaks, fates, rank)
+  }
+}
+
+spec fn should_set_aside(optics: Optics, peaks: [Int], fates: [Fate], rank: Int) -> Bool {
+  require 0 <= rank < min(peaks.size, fates.size)
+
+  not (optics.shortest <= peaks[rank] <= optics.longest) or any kept in 0..rank {
+    fates[kept] is not :set_aside and peaks[rank] - peaks[kept] < optics.resolution
   }
 }
 
@@ -81,6 +97,7 @@ pub fn run_rounds(
 
   claim are_different(result.winners) and has_no_clash(result.fates)
   claim result.fates.size == peaks.size
+  claim are_sifted(optics, peaks, result.fates)
   claim every rank in 0..peaks.size {
     result.fates[rank].suits(peaks[rank], index.catalogues(), optics, result.winners)
   }
@@ -88,6 +105,7 @@ pub fn run_rounds(
   claim Index.nearest.calls.size <= peaks.size
 
   var fates = starting_fates(optics, peaks)
+  spec at_start = fates
   requests = gather_requests(index, optics, chances.size, peaks, fates)
   var winners = List<Winner>(), most_matches = requests.map(list => list.size)
   for round in 0..chances.size {
@@ -106,6 +124,10 @@ pub fn run_rounds(
       fates[rank].suits(peaks[rank], index.catalogues(), optics, winners)
     }
 
+    invariant every rank in 0..peaks.size {
+      (fates[rank] is :set_aside) == (at_start[rank] is :set_aside)
+    }
+
     winner = find_winner(requests, chances, fates, least_score, edit most_matches) else break
     close_peaks(find_matches(requests[winner.catalogue], fates), round, edit fates)
 
@@ -120,9 +142,28 @@ pub fn run_rounds(
 // Sets aside the peaks outside the range and the echoes, and opens the rest. The peaks ascend, so
 // of those that have been kept, the last is the nearest.
 fn starting_fates(optics: Optics, peaks: [Int]) -> List<Fate> {
+  proved require is_ascending(peaks)
+  claim are_sifted(optics, peaks, result)
+  claim every fate in result { fate is not :matched(_) }
+
   var fates = List.filled(peaks.size, Fate.set_aside)
   var last_kept: Int? = none
   for rank, peak in peaks {
+    invariant fates.size == peaks.size
+    invariant every each in 0..rank {
+      (fates[each] is :set_aside) == should_set_aside(optics, peaks, fates, each)
+    }
+
+    invariant every each in 0..peaks.size {
+      if fates[each] is not :set_aside {
+        each < rank and last_kept is some(kept) and peaks[each] <= kept
+      }
+    }
+
+    invariant if last_kept is some(kept) {
+      any each in 0..rank { fates[each] is :open and peaks[each] == kept }
+    }
+
     if not optics.measures(peak) { continue }
     if last_kept is some(kept) and not optics.resolves(kept, peak) { continue }
     fates[rank] = :open
@@ -144,6 +185,7 @@ fn gather_requests(
   spec catalogues = index.catalogues()
 
   proved require is_ascending(peaks), catalogue_count == catalogues.size
+  proved require are_sifted(optics, peaks, fates)
   claim result.size == catalogue_count
   claim every c in 0..catalogue_count {
     are_requests(result[c], catalogues[c], optics, peaks, peaks.size)
@@ -232,6 +274,7 @@ fn find_winner(
 // for one line are next to each other, with the shorter and then the earlier first.
 fn find_matches(requests: [Request], fates: [Fate]) -> List<Request> {
   claim every each in result { requests.has(each) }
+  claim every each in result { each.rank < fates.size and fates[each.rank] is :open }
   claim if lines_ascend(requests) { lines_differ(result) }
 
   var matches = List<Request>()

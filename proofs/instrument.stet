@@ -1,0 +1,40 @@
+// Why the echoes among the sorted peaks are the echoes of the flame as it was given.
+
+part of emission
+
+proof fn echoes_keep_their_numbers(
+  optics: Optics,
+  peaks: [Int],
+  numbers: [Int],
+  ranks: [Int],
+  fates: [Fate],
+  analysis: Analysis,
+) {
+  require numbers.size == peaks.size, ranks.size == peaks.size
+  require every number in numbers { 0 <= number < peaks.size }
+  require every peak in 0..peaks.size {
+    0 <= ranks[peak] < peaks.size and numbers[ranks[peak]] == peak
+  }
+
+  require every j in 0..peaks.size {
+    every i in 0..j {
+      (peaks[numbers[i]], numbers[i]) < (peaks[numbers[j]], numbers[j])
+    }
+  }
+
+  require are_sifted(optics, numbers.map(number => peaks[number]), fates)
+  require every peak in 0..peaks.size {
+    analysis.set_aside.has(peak) == (fates[ranks[peak]] is :set_aside)
+  }
+
+  claim every peak in 0..peaks.size {
+    analysis.set_aside.has(peak)
+      == (not (optics.shortest <= peaks[peak] <= optics.longest)
+        or analysis.is_echo(peaks, optics.resolution, peak))
+  }
+
+  prove every rank in 0..peaks.size { ranks[numbers[rank]] == rank }
+  prove every rank in 0..peaks.size {
+    analysis.set_aside.has(numbers[rank]) == (fates[rank] is :set_aside)
+  }
+}
