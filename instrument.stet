@@ -137,6 +137,14 @@ pub fn Instrument.analyze(self, peaks: [Int], least_score: Int) -> Analysis fail
     }
   }
 
+  // A score counts only the peaks that are matched or unexplained, so never an echo.
+  claim if succeeds {
+    every round, substance in result.substances {
+      substance.score
+        == 1_000_000 * substance.matches.size - substance.chance * result.open_in(round)
+    }
+  }
+
   // A match is its substance's own nearest line to the peak, within the tolerance.
   claim if succeeds {
     every substance in result.substances {
@@ -173,6 +181,12 @@ pub fn Instrument.analyze(self, peaks: [Int], least_score: Int) -> Analysis fail
     fates[peak].suits(peaks[peak], @index.catalogues(), @optics, outcome.winners)
   }
 
+  prove is_permutation(fates, outcome.fates) by { ranks_reorder(numbers, ranks, outcome.fates) }
+  prove every round in 0..outcome.winners.size {
+    count_matched(fates, round) == count_matched(outcome.fates, round)
+      and count_open(fates, round) == count_open(outcome.fates, round)
+  }
+
   analysis = @report(outcome.winners, fates)
   proof echoes_keep_their_numbers(@optics, peaks, numbers, ranks, outcome.fates, analysis)
   analysis
@@ -194,6 +208,13 @@ spec fn Analysis.is_echo(self, peaks: [Int], resolution: Int, peak: Int) -> Bool
       and (peaks[kept], kept) < (peaks[peak], peak)
       and peaks[peak] - peaks[kept] < resolution
   }
+}
+
+// How many peaks were open at the start of a round.
+spec fn Analysis.open_in(self, round: Int) -> Int {
+  require 0 <= round <= @substances.size
+
+  @unexplained.size + @substances[round..].sum(substance => substance.matches.size)
 }
 
 spec fn Analysis.names(self, winners: [Winner]) -> Bool {
@@ -255,6 +276,10 @@ fn Instrument.report(self, winners: [Winner], fates: [Fate]) -> Analysis {
   claim every peak in result.set_aside { peak < fates.size and fates[peak] is :set_aside }
   claim every peak in 0..fates.size { result.set_aside.has(peak) == (fates[peak] is :set_aside) }
   claim every peak in 0..fates.size { result.times_reported(peak) == 1 }
+  claim every round, substance in result.substances {
+    substance.matches.size == count_matched(fates, round)
+      and result.open_in(round) == count_open(fates, round)
+  }
 
   var substances = winners.map(winner => {
     Substance {
@@ -270,6 +295,15 @@ fn Instrument.report(self, winners: [Winner], fates: [Fate]) -> Analysis {
     invariant @describes(substances, winners, fates, peak)
     invariant every each in 0..fates.size {
       Analysis { substances, unexplained, set_aside }.times_reported(each) == Int(each < peak)
+    }
+
+    invariant every round, substance in substances {
+      substance.matches.size == count_matched(fates[..peak], round)
+    }
+
+    invariant every round in 0..substances.size {
+      Analysis { substances, unexplained, set_aside }.open_in(round)
+        == count_open(fates[..peak], round)
     }
 
     match fate {

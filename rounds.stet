@@ -79,6 +79,25 @@ pub spec fn are_different(winners: [Winner]) -> Bool {
   }
 }
 
+pub spec fn count_matched(fates: [Fate], round: Int) -> Int {
+  fates.count(fate => fate is :matched(credit) and credit.round == round)
+}
+
+// How many peaks were open at the start of a round.
+pub spec fn count_open(fates: [Fate], round: Int) -> Int {
+  fates.count(fate => fate is :open or (fate is :matched(credit) and credit.round >= round))
+}
+
+// Whether each winner's score comes from the peaks that were matched and open in its round.
+pub spec fn are_scored(winners: [Winner], chances: [Int], fates: [Fate]) -> Bool {
+  every round, winner in winners {
+    winner.catalogue < chances.size
+      and winner.score
+        == million * count_matched(fates, round)
+          - chances[winner.catalogue] * count_open(fates, round)
+  }
+}
+
 // A peak that asks for a line.
 data Request { rank: Size, line: Line, distance: Int }
 
@@ -98,6 +117,7 @@ pub fn run_rounds(
   claim are_different(result.winners) and has_no_clash(result.fates)
   claim result.fates.size == peaks.size
   claim are_sifted(optics, peaks, result.fates)
+  claim are_scored(result.winners, chances, result.fates)
   claim every rank in 0..peaks.size {
     result.fates[rank].suits(peaks[rank], index.catalogues(), optics, result.winners)
   }
@@ -120,6 +140,7 @@ pub fn run_rounds(
 
     // Each round keeps the rules that the result has to meet.
     invariant are_different(winners) and has_no_clash(fates)
+    invariant are_scored(winners, chances, fates)
     invariant every rank in 0..peaks.size {
       fates[rank].suits(peaks[rank], index.catalogues(), optics, winners)
     }
@@ -129,6 +150,7 @@ pub fn run_rounds(
     }
 
     winner = find_winner(requests, chances, fates, least_score, edit most_matches) else break
+    prove count_open(fates, round) == fates.count(fate => fate is :open)
     close_peaks(find_matches(requests[winner.catalogue], fates), round, edit fates)
 
     // With no matches, it can't reach the least score again.
@@ -247,6 +269,13 @@ fn find_winner(
     best.catalogue < chances.size and best.score >= least_score and most_matches[best.catalogue] > 0
   }
 
+  claim if result is some(best) {
+    best.catalogue < min(requests.size, chances.size)
+      and best.score
+        == million * find_matches(requests[best.catalogue], fates).size
+          - chances[best.catalogue] * fates.count(fate => fate is :open)
+  }
+
   open_count = fates.count(fate => fate is :open)
   var winner: Winner? = none, score_to_beat = least_score - 1
   for catalogue, chance in chances {
@@ -254,6 +283,13 @@ fn find_winner(
 
     invariant if winner is some(best) {
       best.catalogue < catalogue and best.score >= least_score and most_matches[best.catalogue] > 0
+    }
+
+    invariant if winner is some(best) {
+      best.catalogue < min(requests.size, chances.size)
+        and best.score
+          == million * find_matches(requests[best.catalogue], fates).size
+            - chances[best.catalogue] * fates.count(fate => fate is :open)
     }
 
     luck = chance * open_count
@@ -300,13 +336,37 @@ fn close_peaks(matches: [Request], round: Size, edit fates: List<Fate>) {
     if fate is :matched(credit) { credit.round < round }
   }
 
+  proved require every j, each in matches {
+    each.rank < fates.size
+      and fates[each.rank] is :open
+      and every i in 0..j { matches[i].rank != each.rank }
+  }
+
   claim fates.size == old fates.size and has_no_clash(fates)
   claim every rank in 0..fates.size {
     fates[rank] == (old fates)[rank]
       or any i in 0..matches.size { matches[i].gives(rank, round, fates[rank]) }
   }
 
-  for request in matches {
+  claim count_matched(fates, round) == matches.size
+  claim every earlier in 0..round {
+    count_matched(fates, earlier) == count_matched(old fates, earlier)
+  }
+
+  claim every earlier in 0..=round { count_open(fates, earlier) == count_open(old fates, earlier) }
+
+  for at, request in matches {
+    invariant fates.size == old fates.size
+    invariant every i in at..matches.size { fates[matches[i].rank] is :open }
+    invariant count_matched(fates, round) == at
+    invariant every earlier in 0..round {
+      count_matched(fates, earlier) == count_matched(old fates, earlier)
+    }
+
+    invariant every earlier in 0..=round {
+      count_open(fates, earlier) == count_open(old fates, earlier)
+    }
+
     fates[request.rank] = :matched(Credit { round, line: request.line })
   }
 }

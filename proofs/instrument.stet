@@ -1,4 +1,4 @@
-// Why the echoes among the sorted peaks are the echoes of the flame as it was given.
+// Why what holds of the sorted peaks also holds of the flame as it was given.
 
 part of emission
 
@@ -37,4 +37,24 @@ proof fn echoes_keep_their_numbers(
   prove every rank in 0..peaks.size {
     analysis.set_aside.has(numbers[rank]) == (fates[rank] is :set_aside)
   }
+}
+
+proof fn ranks_reorder(numbers: [Int], ranks: [Int], fates: [Fate]) {
+  require ranks.size == fates.size,
+    numbers.size == fates.size,
+    is_permutation(numbers, range_list(0, fates.size))
+  require every peak in 0..fates.size {
+    0 <= ranks[peak] < fates.size and numbers[ranks[peak]] == peak
+  }
+
+  claim is_permutation(ranks.map(rank => fates[rank]), fates)
+
+  spec reordered = ranks.map(rank => fates[rank])
+  prove every rank in 0..fates.size {
+    0 <= numbers[rank] < fates.size and ranks[numbers[rank]] == rank
+  }
+
+  permutation_map(numbers, range_list(0, fates.size), peak => reordered.get(peak) else Fate.open)
+  prove numbers.map(peak => reordered.get(peak) else Fate.open) == fates
+  prove range_list(0, fates.size).map(peak => reordered.get(peak) else Fate.open) == reordered
 }
