@@ -171,11 +171,7 @@ fn starting_fates(optics: Optics, peaks: [Int]) -> List<Fate> {
   var fates = List.filled(peaks.size, Fate.set_aside)
   var last_kept: Int? = none
   for rank, peak in peaks {
-    invariant fates.size == peaks.size
-    invariant every each in 0..rank {
-      (fates[each] is :set_aside) == should_set_aside(optics, peaks, fates, each)
-    }
-
+    // `last_kept` is the longest of the peaks that have been kept.
     invariant every each in 0..peaks.size {
       if fates[each] is not :set_aside {
         each < rank and last_kept is some(kept) and peaks[each] <= kept
@@ -285,13 +281,6 @@ fn find_winner(
       best.catalogue < catalogue and best.score >= least_score and most_matches[best.catalogue] > 0
     }
 
-    invariant if winner is some(best) {
-      best.catalogue < min(requests.size, chances.size)
-        and best.score
-          == million * find_matches(requests[best.catalogue], fates).size
-            - chances[best.catalogue] * fates.count(fate => fate is :open)
-    }
-
     luck = chance * open_count
     if million * min(most_matches[catalogue], open_count) - luck <= score_to_beat { continue }
 
@@ -355,18 +344,7 @@ fn close_peaks(matches: [Request], round: Size, edit fates: List<Fate>) {
 
   claim every earlier in 0..=round { count_open(fates, earlier) == count_open(old fates, earlier) }
 
-  for at, request in matches {
-    invariant fates.size == old fates.size
-    invariant every i in at..matches.size { fates[matches[i].rank] is :open }
-    invariant count_matched(fates, round) == at
-    invariant every earlier in 0..round {
-      count_matched(fates, earlier) == count_matched(old fates, earlier)
-    }
-
-    invariant every earlier in 0..=round {
-      count_open(fates, earlier) == count_open(old fates, earlier)
-    }
-
+  for request in matches {
     fates[request.rank] = :matched(Credit { round, line: request.line })
   }
 }

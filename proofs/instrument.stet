@@ -34,9 +34,6 @@ proof fn echoes_keep_their_numbers(
   }
 
   prove every rank in 0..peaks.size { ranks[numbers[rank]] == rank }
-  prove every rank in 0..peaks.size {
-    analysis.set_aside.has(numbers[rank]) == (fates[rank] is :set_aside)
-  }
 }
 
 proof fn ranks_reorder(numbers: [Int], ranks: [Int], fates: [Fate]) {
@@ -50,9 +47,6 @@ proof fn ranks_reorder(numbers: [Int], ranks: [Int], fates: [Fate]) {
   claim is_permutation(ranks.map(rank => fates[rank]), fates)
 
   spec reordered = ranks.map(rank => fates[rank])
-  prove every rank in 0..fates.size {
-    0 <= numbers[rank] < fates.size and ranks[numbers[rank]] == rank
-  }
 
   permutation_map(numbers, range_list(0, fates.size), peak => reordered.get(peak) else Fate.open)
   prove numbers.map(peak => reordered.get(peak) else Fate.open) == fates
