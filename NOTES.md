@@ -33,5 +33,6 @@
   name nothing.
 - A reversed range is refused for its range, even if the tolerance is negative too.
 - A negative resolution is only refused as such if the range and the tolerance are accepted.
+- `Refusal` has a case for it, so a program that matches every case with no `else` needs an arm for it.
 - A flame of 100,000 peaks takes about as long with a resolution as without one, or less.
 - A flame of no peaks gives three empty lists, but a least score under 1 is still refused.

@@ -72,12 +72,17 @@ unexplained: [4], set aside: [2]
 
 | Call | What it does |
 |-|-|
-| `Instrument.new(index, shortest, longest, tolerance)` | Sets up an instrument for a range that includes both ends. It fails with `Refusal.reversed_range`, or else `Refusal.negative_tolerance`. Any number of instruments share one index's memory. |
+| `Instrument.new(index, shortest, longest, tolerance, resolution)` | Sets up an instrument for a range that includes both ends. The resolution is 0 if you leave it out. It fails with `Refusal.reversed_range`, or else `Refusal.negative_tolerance`, or else `Refusal.negative_resolution`. Any number of instruments share one index's memory. |
 | `instrument.chances` | Each catalogue's *chance*: the share of the range's whole-number wavelengths that are within the tolerance of any of its lines, in millionths, rounded down. Exactly the tolerance away is within, and lines outside the range count too. |
 | `instrument.analyze(peaks, least_score)` | Returns an `Analysis { substances, unexplained, set_aside }`. It fails with `Refusal.least_score_too_low` if that's under 1. |
 
 Peaks may be in any order and may repeat, and are numbered from 0 as you gave them. Those outside the
-range are set aside, and the rest start *open*. Substances are then named in rounds:
+range are set aside, and have no echoes. The rest are taken from shortest to longest, and equal ones
+in the order given. A peak is an *echo* if it's less than the resolution from one that has been kept,
+and otherwise it's kept. So exactly the resolution away isn't an echo, and an echo has no echoes of
+its own. Echoes go in `set_aside` too.
+
+The kept peaks start *open*, and substances are then named in rounds:
 1. In each catalogue not yet named, each open peak asks for its nearest line, if that's within the
    tolerance.
 2. A line *matches* one of the peaks that ask for it: the nearest, then the shorter, then the
@@ -96,6 +101,14 @@ score more than 1,000,000 for each line that it shows, so a few short catalogues
 A chance supposes that peaks fall evenly over the range. If lines and peaks crowd into one part of it,
 a dense catalogue can still be named by luck, so keep the range to what you really measure, and doubt
 a substance whose chance is high.
+
+**Choosing the resolution.** A peak finder often reports one broad peak as two or three close
+readings. Make the resolution a little more than the furthest that those spread, from the shortest to
+the longest, in the unit of your wavelengths. If they span up to 8 pm, add `resolution: 9` to the
+`Instrument.new` above. A reading at 589,006 is then set aside as an echo of 589,000. Keep it no more
+than the gap between the closest real peaks that you need to tell apart, or the longer one is lost.
+The reading that's kept is the shortest, which may not be the nearest to the line, so the tolerance
+has to reach that far. A resolution of 1 only drops exact repeats, and 0 drops nothing.
 
 `stet run demo/main.stet` runs a small program to start from.
 
@@ -118,8 +131,8 @@ waits for memory.
 - **Wide** (wide.stet) takes everything else.
 
 An instrument works out its chances in one pass over the lines (optics.stet), which the compact layout
-reads back from its blocks. A flame's peaks are sorted and looked up once, and the rounds only see the
-lines that were within the tolerance (rounds.stet).
+reads back from its blocks. A flame's peaks are sorted, one pass sets the echoes aside, and the kept
+peaks are looked up once. The rounds only see the lines that were within the tolerance (rounds.stet).
 
 ## Speed and memory
 
@@ -148,7 +161,8 @@ compact layout and 5 in the wide one.
 `sh test/whole_flames.sh` times a thousand flames of 60 peaks against the day's catalogues. Setting up
 takes about 15 ms, and the flames about 0.5 s at a tolerance of 5 pm, or 1.1 s at 5,000 pm. Setting up
 from the compact layout briefly takes up to 16 bytes a line. A flame takes 32 to 64 bytes each time
-that a catalogue has a line within the tolerance of a peak.
+that a catalogue has a line within the tolerance of a peak. One flame of 100,000 peaks takes about
+0.4 s at 5 pm. With a resolution it takes the same or less, since echoes aren't looked up.
 
 ## What's proved, and what's tested
 
@@ -185,20 +199,25 @@ also checks that a query's time for each catalogue hardly grows with a thousand 
 the layouts.
 
 These are proved of `Instrument.new` and `Instrument.analyze`, in instrument.stet and laws.stet.
-- A reversed range, a negative tolerance and a least score under 1 each get their own refusal, and
-  nothing else is refused.
+- A reversed range, a negative tolerance, a negative resolution and a least score under 1 each get
+  their own refusal, and nothing else is refused.
 - Each chance is exactly the share that's described above, in both layouts.
-- Every peak is reported exactly once, and it's set aside exactly when it's outside the range.
+- Every peak is reported exactly once, and it's set aside exactly when it's outside the range or an
+  echo. So an echo is never matched or unexplained.
+- Kept peaks are at least the resolution apart, and every echo is less than that from a kept peak.
+- With a resolution of 0, or none given, only the peaks outside the range are set aside.
 - A match is that substance's own nearest line to the peak, within the tolerance, and no line or
   substance is credited twice.
 - Reordering the peaks never changes the substances named, their order or their scores.
 - A substance is reported with its own chance, and a score that reaches the least score.
+- A score is 1,000,000 for each match, less the chance for each peak that was open in its round.
+  Those are the unexplained peaks and the ones matched then or later, so an echo never counts.
 - Both calls end, and a flame makes no more lookups than it has peaks.
 
-Those don't say that anything is ever named. Which peak a line matches, what a score comes to, which
-catalogue wins a round, when the rounds stop, the order of the lists, and that neither call panics,
-are only tested, by examples and against the slow model in tests/. The work of setting up and the rest
-of a flame's work are only tested too, on the same five shapes.
+Those don't say that anything is ever named. Which peak a line matches, which catalogue wins a round,
+when the rounds stop, the order of the lists, and that neither call panics, are only tested, by
+examples and against the slow model in tests/, with a resolution and without. The work of setting up
+and the rest of a flame's work are only tested too, on the same five shapes and on 100,000 peaks.
 
 Your own proofs get two facts from `Index.nearest` with no steps: a line's position is in range, and
 only an empty catalogue gives `none`. They can name an index's catalogues as `index.catalogues()`.
@@ -216,4 +235,4 @@ layout with the wide one. The other scripts in test/ are:
 | largest.sh | Both sides of the compact layout's limit on a catalogue's length. |
 | most_lines.sh | Both sides of its limit on the total number of lines. This needs 4 GB of memory. |
 | importer.sh | That a program which adds this package can be proved, with claims of its own about the answers. |
-| whole_flames.sh | That a thousand flames take under 10 s, and the tally of what they name. |
+| whole_flames.sh | That a thousand flames take under 10 s, the tally of what they name, and that a resolution doesn't make a flame of 100,000 peaks three times slower. |

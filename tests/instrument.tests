@@ -214,6 +214,14 @@ test "an echo isn't matched, even if it's the only reading that's near a line" {
     == Analysis { substances: [], unexplained: [0], set_aside: [1] }
 }
 
+test "README.md's flame is the same with an echo, apart from what's set aside" {
+  index = Index([[330_237, 588_995, 589_592], [404_414, 766_490, 769_896]])
+  flame: List<Int> = [589_000, 766_500, 330_240, 589_590, 500_000, 769_900, 404_410]
+  clean = Instrument(index, 400_000, 800_000, 10).analyze(flame, 1_500_000)
+  instrument = Instrument(index, 400_000, 800_000, 10, resolution: 9)
+  expect instrument.analyze(flame + [589_006], 1_500_000) == Analysis { ..clean, set_aside: [2, 7] }
+}
+
 // With so few values, lines often overlap, and distances and scores often tie.
 type Crowded = Int where -20 <= it <= 20
 type Tolerance = Int where 0 <= it <= 4
