@@ -175,30 +175,30 @@ The claims are in emission.stet, and laws.stet says the first three again in oth
   line that's out of order.
 - Both calls end, and neither panics, unless `Index.new` is given over 2^47 lines and catalogues.
   Running out of memory isn't covered.
-- A query makes one binary search, of at most 49 comparisons. It then searches at most as many
-  blocks as there are catalogues, and 64 more.
-- The index keeps at most 3.2 numbers for each line, 12 for each catalogue, and 900 more. That
-  counts the blocks, the top list, where each level starts, the list of empty catalogues, and the
-  wide layout's copy of the lines.
+- A query makes one binary search, of at most 49 comparisons. It then searches at most one block of
+  seven entries for each catalogue, and 64 blocks more.
+- The index keeps at most 3.2 numbers for each line, 12 for each catalogue, and 900 more. A number
+  takes four or eight bytes.
 - The compact layout is picked whenever the wavelengths are less than 2^31 apart and at least 2^32
   below `Int`'s maximum, no catalogue has over 6 million lines, and there are at most 134 million
   lines and catalogues together.
 
 Where those proofs stop:
-- The one on a query's work counts the search's comparisons and the blocks. It wouldn't notice other
+- The limit on a query's work counts only the binary search and the blocks. It wouldn't notice other
   work, even a separate search of each catalogue.
-- The one on size counts the items of the lists that `numbers_kept` names, so a new field has to be
-  added there. It leaves out a list's spare room, and what's only used while building.
+- The limit on size counts the items of the lists that `numbers_kept` names, which are all of the
+  index's lists today. It leaves out a list's spare room, and what's only used while building.
 - Nothing is proved about how long building takes.
 
-Those three are only tested, on five shapes of large catalogues in both layouts. The tests count all
+Tests cover those three gaps, on five shapes of large catalogues in both layouts. They count all
 of a query's work, all of a build's, and all the memory that a build takes. They allow 12 bytes for
 each line in the compact layout, 28 in the wide one, and 128 for each catalogue. test/scaling.sh
 also checks that a query's time for each catalogue hardly grows with a thousand times the lines, or
 32 times the catalogues. The times above are only measured, and the bytes there are worked out from
 the layouts.
 
-These are proved of `Instrument.new` and `Instrument.analyze`, in instrument.stet and laws.stet.
+These are proved of `Instrument.new` and `Instrument.analyze`, in instrument.stet and laws.stet. They
+hold unless a call panics, and it's only tested that neither does.
 - A reversed range, a negative tolerance, a negative resolution and a least score under 1 each get
   their own refusal, and nothing else is refused.
 - Each chance is exactly the share that's described above, in both layouts.
@@ -210,14 +210,21 @@ These are proved of `Instrument.new` and `Instrument.analyze`, in instrument.ste
   substance is credited twice.
 - Reordering the peaks never changes the substances named, their order or their scores.
 - A substance is reported with its own chance, and a score that reaches the least score.
-- A score is 1,000,000 for each match, less the chance for each peak that was open in its round.
-  Those are the unexplained peaks and the ones matched then or later, so an echo never counts.
+- A score is 1,000,000 for each match, less the chance times the number of peaks open in its round.
+  An echo never counts as open.
 - Both calls end, and a flame makes no more lookups than it has peaks.
 
-Those don't say that anything is ever named. Which peak a line matches, which catalogue wins a round,
-when the rounds stop, the order of the lists, and that neither call panics, are only tested, by
-examples and against the slow model in tests/, with a resolution and without. The work of setting up
-and the rest of a flame's work are only tested too, on the same five shapes and on 100,000 peaks.
+It isn't proved that the right substances are named: an analysis that named nothing would meet all of
+those claims. These rules are only tested, by examples and against the slow model in tests/, with a
+resolution and without:
+- Every line that an open peak asks for gets a match: the nearest peak, then the shorter, then the
+  earlier.
+- The highest score wins a round, and the earlier catalogue wins a tie.
+- The rounds go on until no score reaches the least score.
+- Matches, `unexplained` and `set_aside` are in order of peak number.
+
+The work of setting up, and of a flame apart from its count of lookups, is only tested too, on the
+same five shapes and on 100,000 peaks.
 
 Your own proofs get two facts from `Index.nearest` with no steps: a line's position is in range, and
 only an empty catalogue gives `none`. They can name an index's catalogues as `index.catalogues()`.
