@@ -37,3 +37,60 @@ range and a tolerance of 5 pm. The least score is 5,000,000 unless another is gi
 4. **Nothing limits a flame's memory or time.** 100,000 peaks on the day's catalogues took 53 MB in
    all at 5 pm, and 1.5 GB at 5,000 pm, as README.md's figures predict. Against 100,000 one-line
    catalogues, far beyond the spec's hundreds, they took two minutes.
+
+## 2027-01-07, at 9c2a2e8
+
+**One bug, of speed. No wrong answer found.** This looked where the last review didn't, again from
+separate programs that add the package.
+- The same catalogues in different orders, in flames that take hundreds of rounds. That found the bug.
+- Other builds: plain, development, `--min`, `--no-avx512`, JavaScript and Wasm. All six agreed with
+  a fresh model on 400 indexes of up to 1,025 catalogues, some inside others, and on 800 flames.
+  Node's WASI crashed until it was given `--no-turbo-fast-api-calls`. An importer's release passes.
+- Those inputs with resolution 0, against the package from before the ticket (8aa2539). The output
+  was the same, byte for byte.
+- Each of the day's 495 catalogues that have lines, given whole as a flame, at 5 pm and resolution 1.
+  Each named only itself.
+- 400 indexes built and dropped in turn, in both layouts, each outlived by an instrument. They took
+  no more memory than four.
+
+### Bug: a long flame is up to 20 times slower if the catalogues go from fewest lines to most
+
+Both inputs are in femtometres, with least score 5,000,000. Each has 500 catalogues, where catalogue
+k has k + 1 evenly random lines. The times are from a plain `stet build`, and repeated within 5%.
+
+1. **With a resolution.** The lines are from 200 to 204 nm, the range is 200 to 900 nm, and the
+   tolerance is 50 pm. The flame is 50,000 of the lines, each given twice.
+
+   | Catalogues | Resolution 0 | Resolution 1 |
+   |-|-:|-:|
+   | Fewest lines first | 1.6 s | **11 s** |
+   | Reversed | 1.6 s | 2.1 s |
+
+   It should take about 2 s, since TICKET.md and NOTES.md say that 100,000 peaks take about as long
+   with a resolution as without one. The last review excused its point 3 because the resolution got
+   more substances named. That doesn't excuse this: at resolution 1, both orders name 132.
+2. **Without one.** The lines are from 200 to 900 nm, and the range is 0 to `Int`'s maximum, as a user
+   who wants no limit might give. The flame is 100,000 of the lines.
+
+   | Catalogues | Tolerance 5 pm | 500 pm | 5,000 pm |
+   |-|-:|-:|-:|
+   | Fewest lines first | 0.6 s | **17 s** | **58 s** |
+   | Reversed | 0.3 s | 1.0 s | 2.8 s |
+
+   It should take a few seconds, as it does reversed. Both orders name about 300 substances at the
+   two wide tolerances, and nothing tells a user that the order matters.
+
+I only saw this with lines that crowd into a small part of the range, which README.md advises against
+for its answers, but not for its time. The day's catalogues, sorted by size, took under 5 s.
+
+### For the owner to decide
+
+1. **A flame with too many peaks for its tolerance names nothing, even if every peak is exact.** Take
+   500 catalogues of 200 evenly random lines from 200 to 900 nm, that range, tolerance 500 pm and
+   least score 5,000,000. A flame of all the lines of three catalogues names those three. With five,
+   it names none, and all 1,000 peaks are unexplained. That follows the rule for a score. It starts at
+   roughly the range's width over twice the tolerance, which is 700 peaks here. Should README.md say so?
+2. **One kind of older program no longer compiles,** though the ticket says that programs "work as
+   they're written". A `match` on the three earlier cases of `Refusal`, with no `else`, ran at 8aa2539
+   and now gets `match-gap`. NOTES.md names this, and it comes with giving a negative resolution its
+   own refusal. The cure is one more arm.
