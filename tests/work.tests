@@ -2,6 +2,7 @@
 // slow or busy machine doesn't matter.
 
 import emission { Index, Instrument }
+import random
 import runtime
 
 const highest = Int.max_value()
@@ -30,4 +31,58 @@ test "catalogues that go from fewest lines to most take about as much work as th
   })
 
   expect works[0] <= 2 * works[1]
+}
+
+// What makes one catalogue score more than another.
+type Family =
+  | sizes    // It has more lines.
+  | twins    // The same, but each has a copy, which looks as good until one of them is named.
+  | chances  // All have as many lines in the flame, and it has fewer others.
+
+const spectrum = 1_000_000
+
+data Sample { catalogues: List<List<Int>>, peaks: List<Int> }
+
+fn random_lines(count: Int, edit rng: random.Rng) -> List<Int> {
+  List.filled_by(count, _ => rng.below(spectrum)).sorted()
+}
+
+// The catalogues go from the least promising to the most.
+fn Family.sample(self, edit rng: random.Rng) -> Sample {
+  var catalogues = List<List<Int>>(), peaks = List<Int>()
+  for k in 1..=40 {
+    shown = random_lines(if self is :chances { 15 } else { k }, edit rng)
+    peaks.extend(shown)
+    catalogues.append(match self {
+      :sizes => [shown]
+      :twins => [shown, shown]
+      :chances => [(shown + random_lines(40 - k, edit rng)).sorted()]
+    })
+  }
+
+  Sample { catalogues, peaks }
+}
+
+test "the order of any catalogues makes little difference to the work of a flame" (
+  family: Family,
+  seed: Int,
+) {
+  var rng = random.new(seed)
+  sample = family.sample(edit rng)
+  (tolerance, resolution) = (rng.between(0, 8000), rng.below(2))
+  longest = if family is :chances or rng.chance(0.5) { 100 * spectrum } else { highest }
+
+  var shuffled = copy sample.catalogues
+  rng.shuffle(edit shuffled)
+  works = [sample.catalogues, sample.catalogues.reversed(), shuffled]
+    .map(catalogues => {
+      work_of_naming(
+        Instrument(Index(catalogues), 0, longest, tolerance, resolution),
+        sample.peaks,
+        1,
+      )
+    })
+    .sorted()
+
+  expect works[2] <= works[0] * 3 / 2
 }
