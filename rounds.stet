@@ -246,7 +246,8 @@ fn gather_requests(
 // Returns the first catalogue with the highest score, if that reaches the least score.
 //
 // Closing peaks never gives a catalogue more matches. So `most_matches` keeps each one's last
-// count, and it's only counted again if that many would put it in the lead.
+// count, which gives the best score that it can hope for. Catalogues are counted again from the
+// highest hope down, until no hope beats the leader. So their order only matters in a tie.
 fn find_winner(
   requests: [List<Request>],
   chances: [Int],
@@ -272,27 +273,68 @@ fn find_winner(
           - chances[best.catalogue] * fates.count(fate => fate is :open)
   }
 
-  open_count = fates.count(fate => fate is :open)
-  var winner: Winner? = none, score_to_beat = least_score - 1
-  for catalogue, chance in chances {
-    invariant most_matches.size == chances.size and score_to_beat >= least_score - 1
+  round = Round { requests, chances, fates, open_count: fates.count(fate => fate is :open) }
+  var favorite = Candidate { catalogue: 0, score: least_score - 1 }
+  for catalogue, most in most_matches {
+    if million * most <= favorite.score { continue }
+    hope = round.hope(catalogue, most)
+    if hope.score > favorite.score { favorite = hope }
+  }
 
-    invariant if winner is some(best) {
-      best.catalogue < catalogue and best.score >= least_score and most_matches[best.catalogue] > 0
-    }
+  if favorite.score < least_score { return none }
 
-    luck = chance * open_count
-    if million * min(most_matches[catalogue], open_count) - luck <= score_to_beat { continue }
+  // The favorite's last count often still holds, and then nothing has to be put in order.
+  var leader = round.recount(favorite.catalogue, edit most_matches)
+  if leader == favorite { return leader }
 
-    most_matches[catalogue] = find_matches(requests[catalogue], fates).size
-    score = million * most_matches[catalogue] - luck
-    if score > score_to_beat {
-      winner = Winner { catalogue, score }
-      score_to_beat = score
+  var rivals = Heap<Candidate>()
+  for catalogue in 0..chances.size {
+    if million * most_matches[catalogue] < least_score { continue }
+    hope = round.hope(catalogue, most_matches[catalogue])
+    if hope.score < least_score or not beats(hope, leader) { continue }
+
+    // Those that tied with the favorite come next, and are in order already.
+    if hope.score == favorite.score {
+      leader = better(leader, round.recount(catalogue, edit most_matches))
+      if leader == hope { return leader }
+    } else {
+      rivals.push(hope, beats)
     }
   }
 
-  winner
+  while rivals.pop(beats) is some(hope) and beats(hope, leader) {
+    leader = better(leader, round.recount(hope.catalogue, edit most_matches))
+  }
+
+  if leader.score >= least_score { leader } else { none }
+}
+
+// A catalogue that might win a round, with its score or the best that it can hope for.
+type Candidate = Winner
+
+// The higher score wins, and the earlier catalogue wins a tie.
+fn beats(one: Candidate, other: Candidate) -> Bool {
+  one.score > other.score or (one.score == other.score and one.catalogue < other.catalogue)
+}
+
+fn better(one: Candidate, other: Candidate) -> Candidate {
+  if beats(one, other) { one } else { other }
+}
+
+// What a round's scores are worked out from.
+data Round { requests: [List<Request>], chances: [Int], fates: [Fate], open_count: Size }
+
+fn Round.score(self, catalogue: Size, match_count: Size) -> Int {
+  million * match_count - @chances[catalogue] * @open_count
+}
+
+fn Round.hope(self, catalogue: Size, most_matches: Size) -> Candidate {
+  Candidate { catalogue, score: @score(catalogue, min(most_matches, @open_count)) }
+}
+
+fn Round.recount(self, catalogue: Size, edit most_matches: List<Int>) -> Candidate {
+  most_matches[catalogue] = find_matches(@requests[catalogue], @fates).size
+  Candidate { catalogue, score: @score(catalogue, most_matches[catalogue]) }
 }
 
 // Returns the nearest of the open peaks that ask for each of a catalogue's lines. Those that ask
@@ -303,6 +345,7 @@ fn find_matches(requests: [Request], fates: [Fate]) -> List<Request> {
   claim if lines_ascend(requests) { lines_differ(result) }
 
   var matches = List<Request>()
+  matches.reserve(requests.size)
   for at, request in requests {
     invariant every each in matches {
       any i in 0..at { requests[i] == each }

@@ -95,6 +95,19 @@ test "the earlier catalogue wins a tie, and exactly the least score is enough" {
   expect instrument.analyze([10, 20, 30], highest).unexplained == [0, 1, 2]
 }
 
+test "the earlier catalogue wins a tie, even if the later one had more matches before" {
+  (short, long): (List<Int>, List<Int>) = ([10, 20], [10, 20, 30])
+  index = Index(each([short, long], [long, short]) + [[30, 40, 50, 60]])
+  expect Instrument(index, 0, highest, 0).analyze([10, 20, 30, 40, 50, 60], 1) == Analysis {
+    substances: [
+      named(2, 0, 4_000_000, [(2, 30, 0), (3, 40, 1), (4, 50, 2), (5, 60, 3)]),
+      named(0, 0, 2_000_000, [(0, 10, 0), (1, 20, 1)]),
+    ],
+    unexplained: [],
+    set_aside: [],
+  }
+}
+
 test "a repeated peak is matched once, and its substance isn't named again" {
   expect Instrument(Index([[1]]), 0, 2, 0).analyze([1, 1, 1], 1) == Analysis {
     substances: [named(0, 333_333, 1, [(0, 1, 0)])],
@@ -301,4 +314,21 @@ test "a flame of many rounds gets the model's analysis, and the same scores in a
 
   rng.shuffle(edit peaks)
   expect scores(instrument.analyze(peaks, 1)) == scores(analysis)
+}
+
+// Catalogues of one size have the same chance here. They share most of their lines, so in most
+// rounds several tie, and their last counts are out of date.
+test "a flame of many ties gets the model's analysis" (seed: Int) {
+  var rng = random.new(seed)
+  wavelengths = List.filled_by(30, i => i)
+  setup = model.Setup {
+    catalogues: List.filled_by(25, _ => rng.sample(wavelengths, rng.between(4, 5)).sorted()),
+    shortest: 0,
+    longest: 199,
+    tolerance: 0,
+  }
+
+  peaks = List.filled_by(35, _ => rng.below(30))
+  least_score = rng.between(1, 2_000_000)
+  expect instrument_for(setup).analyze(peaks, least_score) == setup.analyze(peaks, least_score)
 }
