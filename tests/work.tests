@@ -86,3 +86,14 @@ test "the order of any catalogues makes little difference to the work of a flame
 
   expect works[2] <= works[0] * 3 / 2
 }
+
+// With no catalogues, all that's left to do is to sort the peaks and list them.
+fn work_of_sorting(peaks: [Int]) -> Int { work_of(Instrument(Index([]), 0, highest, 0), peaks, 1) }
+
+test "a flame of many echoes and many rounds takes the work of its kept peaks, plus sorting" {
+  kept = List.filled_by(200, k => k)
+  instrument = Instrument(Index(kept.map(peak => [peak])), 0, highest, 0, resolution: 1)
+  peaks = List.filled_by(50_000, i => i % 200)
+  expect work_of(instrument, peaks, 1)
+    <= (work_of(instrument, kept, 1) + work_of_sorting(peaks)) * 11 / 10
+}
