@@ -97,3 +97,33 @@ test "a flame of many echoes and many rounds takes the work of its kept peaks, p
   expect work_of(instrument, peaks, 1)
     <= (work_of(instrument, kept, 1) + work_of_sorting(peaks)) * 11 / 10
 }
+
+type Discard = repeat | echo | too_short | too_long
+
+test "no peak that's set aside adds to the work of naming substances" (
+  family: Family,
+  discard: Discard,
+  seed: Int,
+) {
+  var rng = random.new(seed)
+  sample = family.sample(edit rng)
+  longest = 100 * spectrum
+  instrument = Instrument(Index(sample.catalogues), 0, longest, rng.below(2000), resolution: 3)
+  discards = List.filled_by(2000, i => match discard {
+    :repeat => sample.peaks[i % sample.peaks.size]
+    :echo => sample.peaks[i % sample.peaks.size] + rng.between(1, 2)
+    :too_short => -1 - i
+    :too_long => longest + 1 + i
+  })
+
+  peaks = sample.peaks + discards
+  var is_kept = List.filled(peaks.size, true)
+  for number in instrument.analyze(peaks, highest).set_aside { is_kept[number] = false }
+
+  var kept = List<Int>()
+  for number, peak in peaks {
+    if is_kept[number] { kept.push(peak) }
+  }
+
+  expect work_of_naming(instrument, peaks, 1) <= work_of_naming(instrument, kept, 1) * 11 / 10
+}
