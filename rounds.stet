@@ -128,6 +128,7 @@ pub fn run_rounds(
   spec at_start = fates
   requests = gather_requests(index, optics, chances.size, peaks, fates)
   var winners = List<Winner>(), most_matches = requests.map(list => list.size)
+  var open_count = fates.count(fate => fate is :open)
   for round in 0..chances.size {
     invariant winners.size == round
       and fates.size == peaks.size
@@ -149,9 +150,12 @@ pub fn run_rounds(
       (fates[rank] is :set_aside) == (at_start[rank] is :set_aside)
     }
 
-    winner = find_winner(requests, chances, fates, least_score, edit most_matches) else break
-    prove count_open(fates, round) == fates.count(fate => fate is :open)
-    close_peaks(find_matches(requests[winner.catalogue], fates), round, edit fates)
+    winner =
+      find_winner(requests, chances, fates, open_count, least_score, edit most_matches) else break
+    prove count_open(fates, round) == open_count
+    matches = find_matches(requests[winner.catalogue], fates)
+    close_peaks(matches, round, edit fates)
+    open_count -= matches.size
 
     // With no matches, it can't reach the least score again.
     most_matches[winner.catalogue] = 0
@@ -252,6 +256,7 @@ fn find_winner(
   requests: [List<Request>],
   chances: [Int],
   fates: [Fate],
+  open_count: Size,
   least_score: Int,
   edit most_matches: List<Int>,
 ) -> Winner? {
@@ -270,10 +275,10 @@ fn find_winner(
     best.catalogue < min(requests.size, chances.size)
       and best.score
         == million * find_matches(requests[best.catalogue], fates).size
-          - chances[best.catalogue] * fates.count(fate => fate is :open)
+          - chances[best.catalogue] * open_count
   }
 
-  round = Round { requests, chances, fates, open_count: fates.count(fate => fate is :open) }
+  round = Round { requests, chances, fates, open_count }
   var favorite = Candidate { catalogue: 0, score: least_score - 1 }
   for catalogue, most in most_matches {
     if million * most <= favorite.score { continue }
