@@ -128,7 +128,10 @@ pub fn run_rounds(
   spec at_start = fates
   requests = gather_requests(index, optics, chances.size, peaks, fates)
   var winners = List<Winner>(), most_matches = requests.map(list => list.size)
-  var open_count = fates.count(fate => fate is :open)
+
+  // The rounds read these in place of the fates, which take so much more room that the peaks that
+  // are set aside would crowd the others out of the cache.
+  var is_open = fates.map(fate => fate is :open), open_count = fates.count(fate => fate is :open)
   for round in 0..chances.size {
     invariant winners.size == round
       and fates.size == peaks.size
@@ -151,10 +154,11 @@ pub fn run_rounds(
     }
 
     winner =
-      find_winner(requests, chances, fates, open_count, least_score, edit most_matches) else break
+      find_winner(requests, chances, is_open, open_count, least_score, edit most_matches) else break
     prove count_open(fates, round) == open_count
-    matches = find_matches(requests[winner.catalogue], fates)
+    matches = find_matches(requests[winner.catalogue], is_open)
     close_peaks(matches, round, edit fates)
+    for each in matches { is_open[each.rank] = false }
     open_count -= matches.size
 
     // With no matches, it can't reach the least score again.
@@ -255,7 +259,7 @@ fn gather_requests(
 fn find_winner(
   requests: [List<Request>],
   chances: [Int],
-  fates: [Fate],
+  is_open: [Bool],
   open_count: Size,
   least_score: Int,
   edit most_matches: List<Int>,
@@ -274,11 +278,11 @@ fn find_winner(
   claim if result is some(best) {
     best.catalogue < min(requests.size, chances.size)
       and best.score
-        == million * find_matches(requests[best.catalogue], fates).size
+        == million * find_matches(requests[best.catalogue], is_open).size
           - chances[best.catalogue] * open_count
   }
 
-  round = Round { requests, chances, fates, open_count }
+  round = Round { requests, chances, is_open, open_count }
   var favorite = Candidate { catalogue: 0, score: least_score - 1 }
   for catalogue, most in most_matches {
     if million * most <= favorite.score { continue }
@@ -327,7 +331,7 @@ fn better(one: Candidate, other: Candidate) -> Candidate {
 }
 
 // What a round's scores are worked out from.
-data Round { requests: [List<Request>], chances: [Int], fates: [Fate], open_count: Size }
+data Round { requests: [List<Request>], chances: [Int], is_open: [Bool], open_count: Size }
 
 fn Round.score(self, catalogue: Size, match_count: Size) -> Int {
   million * match_count - @chances[catalogue] * @open_count
@@ -338,15 +342,15 @@ fn Round.hope(self, catalogue: Size, most_matches: Size) -> Candidate {
 }
 
 fn Round.recount(self, catalogue: Size, edit most_matches: List<Int>) -> Candidate {
-  most_matches[catalogue] = find_matches(@requests[catalogue], @fates).size
+  most_matches[catalogue] = find_matches(@requests[catalogue], @is_open).size
   Candidate { catalogue, score: @score(catalogue, most_matches[catalogue]) }
 }
 
 // Returns the nearest of the open peaks that ask for each of a catalogue's lines. Those that ask
 // for one line are next to each other, with the shorter and then the earlier first.
-fn find_matches(requests: [Request], fates: [Fate]) -> List<Request> {
+fn find_matches(requests: [Request], is_open: [Bool]) -> List<Request> {
   claim every each in result { requests.has(each) }
-  claim every each in result { each.rank < fates.size and fates[each.rank] is :open }
+  claim every each in result { each.rank < is_open.size and is_open[each.rank] }
   claim if lines_ascend(requests) { lines_differ(result) }
 
   var matches = List<Request>()
@@ -356,7 +360,7 @@ fn find_matches(requests: [Request], fates: [Fate]) -> List<Request> {
       any i in 0..at { requests[i] == each }
     }
 
-    if fates[request.rank] is not :open { continue }
+    if not is_open[request.rank] { continue }
     if matches.last() is some(rival) and rival.line.wavelength == request.line.wavelength {
       if request.distance < rival.distance { matches[matches.size - 1] = request }
     } else {
