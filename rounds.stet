@@ -153,12 +153,13 @@ pub fn run_rounds(
       (fates[rank] is :set_aside) == (at_start[rank] is :set_aside)
     }
 
+    invariant are_open(is_open, fates) and open_count == fates.count(fate => fate is :open)
+
     winner =
       find_winner(requests, chances, is_open, open_count, least_score, edit most_matches) else break
     prove count_open(fates, round) == open_count
     matches = find_matches(requests[winner.catalogue], is_open)
-    close_peaks(matches, round, edit fates)
-    for each in matches { is_open[each.rank] = false }
+    close_peaks(matches, round, edit fates, edit is_open)
     open_count -= matches.size
 
     // With no matches, it can't reach the least score again.
@@ -272,7 +273,9 @@ fn find_winner(
   }
 
   claim if result is some(best) {
-    best.catalogue < chances.size and best.score >= least_score and most_matches[best.catalogue] > 0
+    best.catalogue < chances.size
+      and best.score >= least_score
+      and (old most_matches)[best.catalogue] > 0
   }
 
   claim if result is some(best) {
@@ -282,9 +285,26 @@ fn find_winner(
           - chances[best.catalogue] * open_count
   }
 
+  // No catalogue is passed over while it can still hope to win.
+  claim every c, most in most_matches {
+    hope = million * min(most, open_count) - chances[c] * open_count
+    hope < least_score or (result is some(best) and (-best.score, best.catalogue) <= (-hope, c))
+  }
+
+  spec at_start = most_matches
   round = Round { requests, chances, is_open, open_count }
   var favorite = Candidate { catalogue: 0, score: least_score - 1 }
   for catalogue, most in most_matches {
+    invariant favorite.score >= least_score - 1
+    invariant if favorite.score >= least_score {
+      favorite.catalogue < catalogue
+        and favorite.score == round.hope_of(favorite.catalogue, at_start)
+    }
+
+    invariant every c in 0..catalogue {
+      round.hope_of(c, at_start) < least_score or favorite.holds_off(c, round.hope_of(c, at_start))
+    }
+
     if million * most <= favorite.score { continue }
     hope = round.hope(catalogue, most)
     if hope.score > favorite.score { favorite = hope }
@@ -298,6 +318,30 @@ fn find_winner(
 
   var rivals = Heap<Candidate>()
   for catalogue in 0..chances.size {
+    invariant most_matches.size == chances.size and every c in 0..chances.size {
+      if at_start[c] == 0 { most_matches[c] == 0 }
+    }
+
+    invariant leader.catalogue < min(requests.size, chances.size)
+      and at_start[leader.catalogue] > 0
+      and leader.score
+        == million * find_matches(requests[leader.catalogue], is_open).size
+          - chances[leader.catalogue] * open_count
+    invariant is_heap(rivals.items(), beats) and every rival in rivals.items() {
+      rival.catalogue < chances.size
+        and at_start[rival.catalogue] > 0
+        and rival.score < favorite.score
+    }
+
+    invariant every c in 0..chances.size {
+      round.hope_of(c, most_matches) <= favorite.score
+        or leader.holds_off(c, round.hope_of(c, most_matches))
+    }
+
+    invariant every c in 0..catalogue {
+      round.is_seen_to(c, most_matches, least_score, leader, rivals.items())
+    }
+
     if million * most_matches[catalogue] < least_score { continue }
     hope = round.hope(catalogue, most_matches[catalogue])
     if hope.score < least_score or not beats(hope, leader) { continue }
@@ -312,6 +356,26 @@ fn find_winner(
   }
 
   while rivals.pop(beats) is some(hope) and beats(hope, leader) {
+    decreases rivals.size
+    invariant most_matches.size == chances.size and every c in 0..chances.size {
+      if at_start[c] == 0 { most_matches[c] == 0 }
+    }
+
+    invariant leader.catalogue < min(requests.size, chances.size)
+      and at_start[leader.catalogue] > 0
+      and leader.score
+        == million * find_matches(requests[leader.catalogue], is_open).size
+          - chances[leader.catalogue] * open_count
+    invariant is_heap(rivals.items(), beats) and every rival in rivals.items() {
+      rival.catalogue < chances.size
+        and at_start[rival.catalogue] > 0
+        and rival.score < favorite.score
+    }
+
+    invariant every c in 0..chances.size {
+      round.is_seen_to(c, most_matches, least_score, leader, rivals.items())
+    }
+
     leader = better(leader, round.recount(hope.catalogue, edit most_matches))
   }
 
@@ -371,8 +435,8 @@ fn find_matches(requests: [Request], is_open: [Bool]) -> List<Request> {
   matches
 }
 
-fn close_peaks(matches: [Request], round: Size, edit fates: List<Fate>) {
-  proved require lines_differ(matches), has_no_clash(fates)
+fn close_peaks(matches: [Request], round: Size, edit fates: List<Fate>, edit is_open: List<Bool>) {
+  proved require lines_differ(matches), has_no_clash(fates), are_open(is_open, fates)
   proved require every fate in fates {
     if fate is :matched(credit) { credit.round < round }
   }
@@ -383,7 +447,9 @@ fn close_peaks(matches: [Request], round: Size, edit fates: List<Fate>) {
       and every i in 0..j { matches[i].rank != each.rank }
   }
 
-  claim fates.size == old fates.size and has_no_clash(fates)
+  claim fates.size == old fates.size and has_no_clash(fates) and are_open(is_open, fates)
+  claim fates.count(fate => fate is :open)
+    == (old fates).count(fate => fate is :open) - matches.size
   claim every rank in 0..fates.size {
     fates[rank] == (old fates)[rank]
       or any i in 0..matches.size { matches[i].gives(rank, round, fates[rank]) }
@@ -396,7 +462,11 @@ fn close_peaks(matches: [Request], round: Size, edit fates: List<Fate>) {
 
   claim every earlier in 0..=round { count_open(fates, earlier) == count_open(old fates, earlier) }
 
-  for request in matches {
+  for at, request in matches {
+    invariant fates.count(fate => fate is :open) == (old fates).count(fate => fate is :open) - at
+    invariant every i in at..matches.size { fates[matches[i].rank] is :open }
+
     fates[request.rank] = :matched(Credit { round, line: request.line })
+    is_open[request.rank] = false
   }
 }

@@ -40,3 +40,36 @@ proof fn requests_ascend(requests: [Request], wavelengths: [Int], optics: Optics
   require is_ascending(peaks), are_requests(requests, wavelengths, optics, peaks, peaks.size)
   claim lines_ascend(requests)
 }
+
+spec fn are_open(is_open: [Bool], fates: [Fate]) -> Bool {
+  is_open.size == fates.size
+    and every rank in 0..fates.size { is_open[rank] == (fates[rank] is :open) }
+}
+
+spec fn Round.hope_of(self, c: Int, most_matches: [Int]) -> Int {
+  require 0 <= c < min(@chances.size, most_matches.size)
+
+  million * min(most_matches[c], @open_count) - @chances[c] * @open_count
+}
+
+// Whether catalogue `c` wouldn't take the lead from this one with that score.
+spec fn Winner.holds_off(self, c: Int, score: Int) -> Bool {
+  score < @score or (score == @score and @catalogue <= c)
+}
+
+// Whether catalogue `c` has no hope of winning, or is waiting to be counted.
+spec fn Round.is_seen_to(
+  self,
+  c: Int,
+  most_matches: [Int],
+  least_score: Int,
+  leader: Candidate,
+  rivals: [Candidate],
+) -> Bool {
+  require 0 <= c < min(@chances.size, most_matches.size)
+
+  hope = @hope_of(c, most_matches)
+  hope < least_score
+    or leader.holds_off(c, hope)
+    or any rival in rivals { rival.catalogue == c and rival.score == hope }
+}
