@@ -295,7 +295,6 @@ fn find_winner(
   round = Round { requests, chances, is_open, open_count }
   var favorite = Candidate { catalogue: 0, score: least_score - 1 }
   for catalogue, most in most_matches {
-    invariant favorite.score >= least_score - 1
     invariant if favorite.score >= least_score {
       favorite.catalogue < catalogue
         and favorite.score == round.hope_of(favorite.catalogue, at_start)
@@ -305,6 +304,7 @@ fn find_winner(
       round.hope_of(c, at_start) < least_score or favorite.holds_off(c, round.hope_of(c, at_start))
     }
 
+    // This is quicker than working out the hope, and rules out most catalogues.
     if million * most <= favorite.score { continue }
     hope = round.hope(catalogue, most)
     if hope.score > favorite.score { favorite = hope }
@@ -318,28 +318,19 @@ fn find_winner(
 
   var rivals = Heap<Candidate>()
   for catalogue in 0..chances.size {
-    invariant most_matches.size == chances.size and every c in 0..chances.size {
-      if at_start[c] == 0 { most_matches[c] == 0 }
-    }
-
     invariant leader.catalogue < min(requests.size, chances.size)
       and at_start[leader.catalogue] > 0
       and leader.score
         == million * find_matches(requests[leader.catalogue], is_open).size
           - chances[leader.catalogue] * open_count
-    invariant is_heap(rivals.items(), beats) and every rival in rivals.items() {
-      rival.catalogue < chances.size
-        and at_start[rival.catalogue] > 0
-        and rival.score < favorite.score
-    }
-
+    invariant are_rivals(rivals.items(), favorite, at_start)
     invariant every c in 0..chances.size {
       round.hope_of(c, most_matches) <= favorite.score
         or leader.holds_off(c, round.hope_of(c, most_matches))
     }
 
     invariant every c in 0..catalogue {
-      round.is_seen_to(c, most_matches, least_score, leader, rivals.items())
+      round.is_out_or_waiting(c, most_matches, least_score, leader, rivals.items())
     }
 
     if million * most_matches[catalogue] < least_score { continue }
@@ -357,23 +348,9 @@ fn find_winner(
 
   while rivals.pop(beats) is some(hope) and beats(hope, leader) {
     decreases rivals.size
-    invariant most_matches.size == chances.size and every c in 0..chances.size {
-      if at_start[c] == 0 { most_matches[c] == 0 }
-    }
-
-    invariant leader.catalogue < min(requests.size, chances.size)
-      and at_start[leader.catalogue] > 0
-      and leader.score
-        == million * find_matches(requests[leader.catalogue], is_open).size
-          - chances[leader.catalogue] * open_count
-    invariant is_heap(rivals.items(), beats) and every rival in rivals.items() {
-      rival.catalogue < chances.size
-        and at_start[rival.catalogue] > 0
-        and rival.score < favorite.score
-    }
-
+    invariant are_rivals(rivals.items(), favorite, at_start)
     invariant every c in 0..chances.size {
-      round.is_seen_to(c, most_matches, least_score, leader, rivals.items())
+      round.is_out_or_waiting(c, most_matches, least_score, leader, rivals.items())
     }
 
     leader = better(leader, round.recount(hope.catalogue, edit most_matches))
@@ -463,7 +440,6 @@ fn close_peaks(matches: [Request], round: Size, edit fates: List<Fate>, edit is_
   claim every earlier in 0..=round { count_open(fates, earlier) == count_open(old fates, earlier) }
 
   for at, request in matches {
-    invariant fates.count(fate => fate is :open) == (old fates).count(fate => fate is :open) - at
     invariant every i in at..matches.size { fates[matches[i].rank] is :open }
 
     fates[request.rank] = :matched(Credit { round, line: request.line })

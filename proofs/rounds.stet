@@ -1,4 +1,5 @@
-// What a catalogue's requests mean, and why those for one line are next to each other.
+// What a catalogue's requests mean, why those for one line are next to each other, and what's known
+// partway through a round.
 
 part of rounds
 
@@ -41,11 +42,13 @@ proof fn requests_ascend(requests: [Request], wavelengths: [Int], optics: Optics
   claim lines_ascend(requests)
 }
 
+// Whether the flags say which fates are open.
 spec fn are_open(is_open: [Bool], fates: [Fate]) -> Bool {
   is_open.size == fates.size
     and every rank in 0..fates.size { is_open[rank] == (fates[rank] is :open) }
 }
 
+// The best score that catalogue `c` can hope for.
 spec fn Round.hope_of(self, c: Int, most_matches: [Int]) -> Int {
   require 0 <= c < min(@chances.size, most_matches.size)
 
@@ -57,8 +60,17 @@ spec fn Winner.holds_off(self, c: Int, score: Int) -> Bool {
   score < @score or (score == @score and @catalogue <= c)
 }
 
+// Whether these are a heap of catalogues that had matches left, and less hope than the favorite.
+spec fn are_rivals(rivals: [Candidate], favorite: Candidate, most_matches: [Int]) -> Bool {
+  is_heap(rivals, beats) and every rival in rivals {
+    rival.catalogue < most_matches.size
+      and most_matches[rival.catalogue] > 0
+      and rival.score < favorite.score
+  }
+}
+
 // Whether catalogue `c` has no hope of winning, or is waiting to be counted.
-spec fn Round.is_seen_to(
+spec fn Round.is_out_or_waiting(
   self,
   c: Int,
   most_matches: [Int],
