@@ -95,12 +95,30 @@ The kept peaks start *open*, and substances are then named in rounds:
 its own round, and a `Match { peak, line }` has a peak's number and a `Line`. Matches and the other
 two lists are in order of peak number.
 
-**Choosing the least score.** 5,000,000 means five matches beyond luck, and is a good start with
-hundreds of catalogues. Much less names substances on a coincidence or two. But a substance can't
-score more than 1,000,000 for each line that it shows, so a few short catalogues, as above, need less.
+**Choosing the least score.** 5,000,000 means five matches more than luck gives on average. But luck
+swings, and its swings grow with the number of peaks and with a catalogue's chance. So the least
+score has to grow with them, even if peaks fall evenly. Here is how many of 1,000 flames of evenly
+random peaks named something, at each least score. They're against the day's 500 catalogues
+([below](#speed-and-memory)), from 200 to 900 nm with a tolerance of 5 pm, and then against the same
+without the 20 densest. `stet build bench/noise.stet -o tmp/noise && tmp/noise` measures them.
+
+| Chances up to | Peaks | 5,000,000 | 10,000,000 | 20,000,000 | Highest score |
+|-:|-:|-:|-:|-:|-:|
+| 363,101 | 60 | 732 | 62 | 0 | 13,918,440 |
+| 363,101 | 200 | 963 | 621 | 21 | 24,071,600 |
+| 363,101 | 1,000 | 1,000 | 973 | 683 | 55,974,000 |
+| 8,536 | 60 | 0 | 0 | 0 | 4,767,080 |
+| 8,536 | 200 | 142 | 0 | 0 | 7,422,400 |
+| 8,536 | 1,000 | 999 | 95 | 0 | 16,848,000 |
+
+To choose yours, have your instrument analyze many random flames as long as your own, with a least
+score of 1. Note the score of the first substance that each names, and go above the highest. A
+substance can't score more than 1,000,000 for each line that it shows, so one that shows too few
+can't be told from noise.
+
 A chance supposes that peaks fall evenly over the range. If lines and peaks crowd into one part of it,
-a dense catalogue can still be named by luck, so keep the range to what you really measure, and doubt
-a substance whose chance is high.
+a dense catalogue is luckier still, so keep the range to what you really measure, and doubt a
+substance whose chance is high.
 
 **Choosing the resolution.** A peak finder often reports one broad peak as two or three close
 readings. Make the resolution a little more than the furthest that those spread, from the shortest to

@@ -100,9 +100,10 @@ pub data Substance { catalogue: Size, chance: Int, score: Int, matches: List<Mat
 pub data Match { peak: Size, line: Line }
 
 // Names the catalogue with the highest score, takes away the peaks that it matched, and starts
-// again, until none reaches the least score. A least score of 5,000,000 means five matches beyond
-// luck. The peaks may be in any order, and may repeat. Echoes are set aside first, going from the
-// shortest peak to the longest, and through equal peaks in the order given.
+// again, until none reaches the least score. A least score of 5,000,000 means five matches more
+// than luck gives on average, which noise alone can reach, so README.md says how to choose one. The
+// peaks may be in any order, and may repeat. Echoes are set aside first, going from the shortest
+// peak to the longest, and through equal peaks in the order given.
 pub fn Instrument.analyze(self, peaks: [Int], least_score: Int) -> Analysis fails Refusal {
   claim succeeds == (least_score >= 1)
   claim if fails refusal { refusal == :least_score_too_low }
