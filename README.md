@@ -120,6 +120,13 @@ A chance supposes that peaks fall evenly over the range. If lines and peaks crow
 a dense catalogue is luckier still, so keep the range to what you really measure, and doubt a
 substance whose chance is high.
 
+**Choosing the tolerance.** A flame with too many peaks for its tolerance names nothing, even if every
+peak is exact, and there's no refusal to warn you. The limit is roughly the range's width over twice
+the tolerance, in kept peaks. Past that, luck is expected to match as many peaks as a catalogue has
+lines. A narrower tolerance is the cure. From 200 to 900 nm at 500 pm, the limit is about 700 peaks.
+With catalogues of 200 random lines and a least score of 5,000,000, all the lines of three name those
+three, four are on the edge, and five name nothing. At 50 pm all five are named.
+
 **Choosing the resolution.** A peak finder often reports one broad peak as two or three close
 readings. Make the resolution a little more than the furthest that those spread, from the shortest to
 the longest, in the unit of your wavelengths. If they span up to 8 pm, add `resolution: 9` to the

@@ -116,6 +116,25 @@ test "a repeated peak is matched once, and its substance isn't named again" {
   }
 }
 
+test "a flame with too many peaks names nothing, until the tolerance is narrowed" {
+  index = Index([[10, 30]])
+  nine: List<Int> = [10, 30, 50, 55, 60, 65, 70, 75, 80]
+  matches = [(0, 10, 0), (1, 30, 1)]
+  expect Instrument(index, 0, 99, 5).analyze(nine, 1) == Analysis {
+    substances: [named(0, 220_000, 20_000, matches)],
+    unexplained: [2, 3, 4, 5, 6, 7, 8],
+    set_aside: [],
+  }
+
+  expect Instrument(index, 0, 99, 5).analyze(nine + [85], 1)
+    == Analysis { substances: [], unexplained: List.filled_by(10, peak => peak), set_aside: [] }
+  expect Instrument(index, 0, 99, 1).analyze(nine + [85], 1) == Analysis {
+    substances: [named(0, 60_000, 1_400_000, matches)],
+    unexplained: [2, 3, 4, 5, 6, 7, 8, 9],
+    set_aside: [],
+  }
+}
+
 test "distances are exact over all of Int's range" {
   instrument = Instrument(Index([[lowest], [highest]]), lowest, highest, highest)
   expect instrument.analyze([-1], 1).substances == [named(0, 500_000, 500_000, [(0, lowest, 0)])]
