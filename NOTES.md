@@ -1,10 +1,7 @@
 # Notes
 
 ## Open questions
-- Is it right that echoes are found from the shortest peak to the longest? The ticket takes peaks
-  "one after another", and all its cases ascend. Taking them as given would break rule 10: with the
-  catalogue [100], tolerance 0 and resolution 3, the flame [100, 102] would name it and [102, 100]
-  wouldn't. So both keep 100, and putting the best reading of a peak first doesn't get it kept.
+None.
 
 ## Rules that must always hold
 1. I get the line that a separate binary search of each catalogue would give me, even with
@@ -35,4 +32,5 @@
 - A negative resolution is only refused as such if the range and the tolerance are accepted.
 - `Refusal` has a case for it, so a program that matches every case with no `else` needs an arm for it.
 - A flame of 100,000 peaks takes about as long with a resolution as without one, or less.
+- A flame's memory and time have no cap.
 - A flame of no peaks gives three empty lists, but a least score under 1 is still refused.

@@ -246,6 +246,17 @@ test "an echo isn't matched, even if it's the only reading that's near a line" {
     == Analysis { substances: [], unexplained: [0], set_aside: [1] }
 }
 
+test "the shortest reading is kept, even if an exact one was given first" {
+  (tolerance, substance) = each(
+    (2, named(1, 10_000, 1_980_000, [(1, 96, 0), (3, 196, 1)])),
+    (3, named(0, 14_000, 1_972_000, [(1, 100, 0), (3, 200, 1)])),
+  )
+
+  instrument = Instrument(Index([[100, 200], [96, 196]]), 0, 999, tolerance, resolution: 4)
+  expect instrument.analyze([100, 97, 200, 197], 1)
+    == Analysis { substances: [substance], unexplained: [], set_aside: [0, 2] }
+}
+
 test "README.md's flame is the same with an echo, apart from what's set aside" {
   index = Index([[330_237, 588_995, 589_592], [404_414, 766_490, 769_896]])
   flame: List<Int> = [589_000, 766_500, 330_240, 589_590, 500_000, 769_900, 404_410]
