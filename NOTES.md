@@ -23,6 +23,10 @@ None.
 12. An echo is never matched or listed as unexplained, and never counts in a score.
 13. With a resolution of 0, or none given, no peak is an echo, not even a repeated one, so every
     answer is as it was before there were resolutions.
+14. A tie between scores goes to the earlier catalogue.
+15. The order of my catalogues makes little difference to how long a flame takes.
+16. A flame with a resolution takes about as long as its kept peaks would alone, plus sorting the
+    rest.
 
 ## Other rules
 - Zero and negative wavelengths are accepted, so offsets from a reference line work too.
@@ -31,6 +35,5 @@ None.
 - A reversed range is refused for its range, even if the tolerance is negative too.
 - A negative resolution is only refused as such if the range and the tolerance are accepted.
 - `Refusal` has a case for it, so a program that matches every case with no `else` needs an arm for it.
-- A flame of 100,000 peaks takes about as long with a resolution as without one, or less.
 - A flame's memory and time have no cap.
 - A flame of no peaks gives three empty lists, but a least score under 1 is still refused.

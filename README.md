@@ -158,6 +158,8 @@ waits for memory.
 An instrument works out its chances in one pass over the lines (optics.stet), which the compact layout
 reads back from its blocks. A flame's peaks are sorted, one pass sets the echoes aside, and the kept
 peaks are looked up once. The rounds only see the lines that were within the tolerance (rounds.stet).
+A catalogue's matches never grow, so its last count limits its score. Each round counts catalogues
+again from the highest limit down, and stops when none of the rest could win.
 
 ## Speed and memory
 
@@ -187,7 +189,11 @@ compact layout and 5 in the wide one.
 takes about 15 ms, and the flames about 0.5 s at a tolerance of 5 pm, or 1.1 s at 5,000 pm. Setting up
 from the compact layout briefly takes up to 16 bytes a line. A flame takes 32 to 64 bytes each time
 that a catalogue has a line within the tolerance of a peak. One flame of 100,000 peaks takes about
-0.4 s at 5 pm. With a resolution it takes the same or less, since echoes aren't looked up.
+0.4 s at 5 pm. One that names hundreds of substances at a wide tolerance takes some seconds, and
+`sh test/orders.sh` times a few. The order of the catalogues makes little difference.
+
+A flame with a resolution takes about as long as its kept peaks would alone, plus sorting the rest.
+That can be longer than with no resolution, if setting the echoes aside gets more substances named.
 
 ## What's proved, and what's tested
 
@@ -249,7 +255,9 @@ resolution and without:
 - Matches, `unexplained` and `set_aside` are in order of peak number.
 
 The work of setting up, and of a flame apart from its count of lookups, is only tested too, on the
-same five shapes and on 100,000 peaks.
+same five shapes and on 100,000 peaks. So is that neither the order of the catalogues nor the peaks
+that are set aside add much to the work of the rounds, which tests/work.tests tries on generated
+catalogues.
 
 Your own proofs get two facts from `Index.nearest` with no steps: a line's position is in range, and
 only an empty catalogue gives `none`. They can name an index's catalogues as `index.catalogues()`.
@@ -267,4 +275,5 @@ layout with the wide one. The other scripts in test/ are:
 | largest.sh | Both sides of the compact layout's limit on a catalogue's length. |
 | most_lines.sh | Both sides of its limit on the total number of lines. This needs 4 GB of memory. |
 | importer.sh | That a program which adds this package can be proved, with claims of its own about the answers. |
-| whole_flames.sh | That a thousand flames take under 10 s, the tally of what they name, and that a resolution doesn't make a flame of 100,000 peaks three times slower. |
+| whole_flames.sh | That a thousand flames take under 10 s, the tally of what they name, and that a long flame with a resolution takes at most three times as long as its kept peaks, plus sorting. |
+| orders.sh | That long flames take at most twice as long with the catalogues going from fewest lines to most, or the reverse, and the answers of three of them. This needs 2 GB of memory. |

@@ -1,6 +1,6 @@
 // Times a thousand flames of 60 peaks against a million made-up lines in 500 catalogues. It exits
-// with 1 if that takes over 10 seconds, or if the tally of what's named is wrong, or if a
-// resolution makes a flame of 100,000 peaks much slower.
+// with 1 if that takes over 10 seconds, or if the tally of what's named is wrong, or if a long
+// flame with a resolution takes much longer than its kept peaks would alone, plus sorting.
 
 import emission { Analysis, Index, Instrument }
 import random
@@ -45,21 +45,33 @@ fn analyze_all(index: Index, batch: [Flame], tolerance: Int, least_score: Int) -
   analyses
 }
 
-// Returns the best time of three, since a busy machine can spoil one.
+// Returns the best of three times, or of more if they're short, since a busy machine can spoil
+// some.
 fn time_long_flame(index: Index, peaks: [Int], resolution: Int) -> Duration {
   instrument = Instrument.new(index, shortest, longest, 5 * picometre, resolution)
-  var times = List<Duration>(), echo_count = 0
-  for _ in 0..3 {
+  var best = 1h, tries = 0
+  while tries < 3 or (tries < 20 and best < 20ms) {
+    tries += 1
     start = Clock.monotonic()
-    echo_count = instrument.analyze(peaks, 5_000_000).set_aside.size
-    times.push(Clock.monotonic() - start)
+    _ = instrument.analyze(peaks, 5_000_000)
+    best = min(best, Clock.monotonic() - start)
   }
 
-  best = times.sorted()[0]
-  Console.print(
-    "{peaks.size} peaks, resolution {resolution} fm: {echo_count} echoes, {best.ms()} ms"
-  )
   best
+}
+
+fn check_resolution(index: Index, peaks: [Int], resolution: Int) {
+  // With no catalogues, a flame is only sorted and sifted, and every kept peak is unexplained.
+  empty = Index.new([])
+  kept = Instrument.new(empty, shortest, longest, 0, resolution)
+    .analyze(peaks, 1).unexplained
+    .map(number => peaks[number])
+
+  elapsed = time_long_flame(index, peaks, resolution)
+  (alone, sorting) = (time_long_flame(index, kept, 0), time_long_flame(empty, peaks, resolution))
+  Console.print("{peaks.size} peaks, resolution {resolution} fm: {elapsed.ms()} ms")
+  Console.print("  the {kept.size} kept take {alone.ms()} ms alone, and sorting {sorting.ms()} ms")
+  if elapsed > (alone + sorting) * 3 { fail TooSlow { elapsed } }
 }
 
 fn main() {
@@ -90,9 +102,13 @@ fn main() {
   }
 
   peaks = List.filled_by(100_000, _ => rng.between(shortest, longest))
-  without = time_long_flame(index, peaks, 0)
   for resolution in [1, 5 * picometre, Int.max_value()] {
-    elapsed = time_long_flame(index, peaks, resolution)
-    if elapsed > without * 3 { fail TooSlow { elapsed } }
+    check_resolution(index, peaks, resolution)
   }
+
+  // This flame names every catalogue, so it has 500 rounds, and nearly all of its peaks are echoes.
+  sparse =
+    List.filled_by(500, k => List.filled_by(6, j => shortest + (6 * k + j) * 100 * picometre))
+  lines = sparse.flat_map(list => list)
+  check_resolution(Index.new(sparse), List.filled_by(1_000_000, i => lines[i % lines.size]), 1)
 }
