@@ -108,6 +108,62 @@ test "the earlier catalogue wins a tie, even if the later one had more matches b
   }
 }
 
+test "a peak that loses a line stays open for another substance" {
+  instrument = Instrument(Index([[10, 20], [13]]), 0, 99, 2)
+  expect instrument.chances == [100_000, 50_000]
+  expect instrument.analyze([10, 11, 20], 1) == Analysis {
+    substances: [
+      named(0, 100_000, 1_700_000, [(0, 10, 0), (2, 20, 1)]),
+      named(1, 50_000, 950_000, [(1, 13, 0)]),
+    ],
+    unexplained: [],
+    set_aside: [],
+  }
+}
+
+test "a line goes to the next nearest peak once another substance has taken the nearest" {
+  instrument = Instrument(Index([[10, 30, 50], [11, 70]]), 0, 999, 2)
+  expect instrument.chances == [15_000, 10_000]
+  expect instrument.analyze([11, 13, 30, 50, 70], 1) == Analysis {
+    substances: [
+      named(0, 15_000, 2_925_000, [(0, 10, 0), (2, 30, 1), (3, 50, 2)]),
+      named(1, 10_000, 1_980_000, [(1, 11, 0), (4, 70, 1)]),
+    ],
+    unexplained: [],
+    set_aside: [],
+  }
+}
+
+// The second catalogue scores -80,000 in the first round.
+test "a score that starts below zero can win a later round" {
+  instrument = Instrument(Index([[10, 30, 50], [70, 80, 90]]), 0, 99, 4)
+  expect instrument.chances == [270_000, 270_000]
+  expect instrument.analyze([10, 30, 50, 70], 1) == Analysis {
+    substances: [
+      named(0, 270_000, 1_920_000, [(0, 10, 0), (1, 30, 1), (2, 50, 2)]),
+      named(1, 270_000, 730_000, [(3, 70, 0)]),
+    ],
+    unexplained: [],
+    set_aside: [],
+  }
+}
+
+test "a runner-up can fall to last, and the two that pass it can tie" {
+  index = Index([[10, 11, 12, 13, 14], [10, 11, 12, 20], [30, 31], [10, 40, 41]])
+  instrument = Instrument(index, 0, highest, 0)
+  expect instrument.chances == [0, 0, 0, 0]
+  expect instrument.analyze([10, 11, 12, 13, 14, 20, 30, 31, 40, 41], 1) == Analysis {
+    substances: [
+      named(0, 0, 5_000_000, [(0, 10, 0), (1, 11, 1), (2, 12, 2), (3, 13, 3), (4, 14, 4)]),
+      named(2, 0, 2_000_000, [(6, 30, 0), (7, 31, 1)]),
+      named(3, 0, 2_000_000, [(8, 40, 1), (9, 41, 2)]),
+      named(1, 0, 1_000_000, [(5, 20, 3)]),
+    ],
+    unexplained: [],
+    set_aside: [],
+  }
+}
+
 test "a repeated peak is matched once, and its substance isn't named again" {
   expect Instrument(Index([[1]]), 0, 2, 0).analyze([1, 1, 1], 1) == Analysis {
     substances: [named(0, 333_333, 1, [(0, 1, 0)])],
@@ -140,6 +196,13 @@ test "distances are exact over all of Int's range" {
   expect instrument.analyze([-1], 1).substances == [named(0, 500_000, 500_000, [(0, lowest, 0)])]
   expect instrument.analyze([0], 1).substances == [named(1, 500_000, 500_000, [(0, highest, 0)])]
   expect instrument.analyze([highest, lowest], 1).unexplained == [0, 1]
+}
+
+test "a range can be one wavelength" {
+  instrument = Instrument(Index([[3], [8], []]), 5, 5, 2)
+  expect instrument.chances == [1_000_000, 0, 0]
+  expect instrument.analyze([5, 4, 6], 1)
+    == Analysis { substances: [], unexplained: [0], set_aside: [1, 2] }
 }
 
 test "no catalogues, or no peaks, names nothing" {
@@ -220,6 +283,37 @@ test "the first of equal peaks is kept" {
     substances: [named(0, 333_333, 666_667, [(0, 1, 0)])],
     unexplained: [],
     set_aside: [1, 2],
+  }
+}
+
+test "identical catalogues are both named only if the repeats are kept" {
+  index = Index([[10, 20], [10, 20]])
+  (peaks, matches) = ([10, 20, 10, 20], [(0, 10, 0), (1, 20, 1)])
+  instrument = Instrument(index, 0, 99, 0)
+  expect instrument.chances == [20_000, 20_000]
+  expect instrument.analyze(peaks, 1) == Analysis {
+    substances: [
+      named(0, 20_000, 1_920_000, matches),
+      named(1, 20_000, 1_960_000, [(2, 10, 0), (3, 20, 1)]),
+    ],
+    unexplained: [],
+    set_aside: [],
+  }
+
+  expect Instrument(index, 0, 99, 0, resolution: 1).analyze(peaks, 1) == Analysis {
+    substances: [named(0, 20_000, 1_960_000, matches)],
+    unexplained: [],
+    set_aside: [2, 3],
+  }
+}
+
+test "offsets from a reference line work in a whole flame" {
+  instrument = Instrument(Index([[-30, -30, -10, 0]]), -50, 49, 1, resolution: 2)
+  expect instrument.chances == [90_000]
+  expect instrument.analyze([0, -9, -31, -10, -51, -50], 1) == Analysis {
+    substances: [named(0, 90_000, 2_640_000, [(0, 0, 3), (2, -30, 0), (3, -10, 2)])],
+    unexplained: [5],
+    set_aside: [1, 4],
   }
 }
 
