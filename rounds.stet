@@ -12,6 +12,20 @@ import ./proofs/keys { is_ascending }
 pub type Fate = set_aside | open | matched(Credit)
 pub data Credit { round: Size, line: Line }
 
+// Every peak's fate, by rank, and which of them are open. The rounds read `is_open` in place of the
+// fates, which take so much more room that the peaks that are set aside would crowd the others out
+// of the cache.
+type Fates { by_rank: List<Fate>, is_open: List<Bool>, open_count: Size }
+  claim are_open(@is_open, @by_rank) and @open_count == @by_rank.count(fate => fate is :open)
+
+fn Fates.new(take by_rank: List<Fate>) -> Fates {
+  claim result.by_rank == by_rank
+
+  is_open = by_rank.map(fate => fate is :open)
+  open_count = by_rank.count(fate => fate is :open)
+  Fates { by_rank, is_open, open_count }
+}
+
 pub data Winner { catalogue: Size, score: Int }
 
 // A winner for each round, and a fate for each peak.
@@ -124,17 +138,13 @@ pub fn run_rounds(
 
   claim Index.nearest.calls.size <= peaks.size
 
-  var fates = starting_fates(optics, peaks)
-  spec at_start = fates
-  requests = gather_requests(index, optics, chances.size, peaks, fates)
+  var fates = Fates(starting_fates(optics, peaks))
+  spec at_start = fates.by_rank
+  requests = gather_requests(index, optics, chances.size, peaks, fates.by_rank)
   var winners = List<Winner>(), most_matches = requests.map(list => list.size)
-
-  // The rounds read these in place of the fates, which take so much more room that the peaks that
-  // are set aside would crowd the others out of the cache.
-  var is_open = fates.map(fate => fate is :open), open_count = fates.count(fate => fate is :open)
   for round in 0..chances.size {
     invariant winners.size == round
-      and fates.size == peaks.size
+      and fates.by_rank.size == peaks.size
       and most_matches.size == chances.size
     invariant every earlier in winners {
       earlier.catalogue < chances.size
@@ -143,31 +153,33 @@ pub fn run_rounds(
     }
 
     // Each round keeps the rules that the result has to meet.
-    invariant are_different(winners) and has_no_clash(fates)
-    invariant are_scored(winners, chances, fates)
+    invariant are_different(winners) and has_no_clash(fates.by_rank)
+    invariant are_scored(winners, chances, fates.by_rank)
     invariant every rank in 0..peaks.size {
-      fates[rank].suits(peaks[rank], index.catalogues(), optics, winners)
+      fates.by_rank[rank].suits(peaks[rank], index.catalogues(), optics, winners)
     }
 
     invariant every rank in 0..peaks.size {
-      (fates[rank] is :set_aside) == (at_start[rank] is :set_aside)
+      (fates.by_rank[rank] is :set_aside) == (at_start[rank] is :set_aside)
     }
 
-    invariant are_open(is_open, fates) and open_count == fates.count(fate => fate is :open)
-
-    winner =
-      find_winner(requests, chances, is_open, open_count, least_score, edit most_matches) else break
-    prove count_open(fates, round) == open_count
-    matches = find_matches(requests[winner.catalogue], is_open)
-    close_peaks(matches, round, edit fates, edit is_open)
-    open_count -= matches.size
+    winner = find_winner(
+      requests,
+      chances,
+      fates.is_open,
+      fates.open_count,
+      least_score,
+      edit most_matches,
+    ) else break
+    prove count_open(fates.by_rank, round) == fates.open_count
+    fates.close(find_matches(requests[winner.catalogue], fates.is_open), round)
 
     // With no matches, it can't reach the least score again.
     most_matches[winner.catalogue] = 0
     winners.push(winner)
   }
 
-  Outcome { winners, fates }
+  Outcome { winners, fates: fates.by_rank }
 }
 
 // Sets aside the peaks outside the range and the echoes, and opens the rest. The peaks ascend, so
@@ -412,37 +424,41 @@ fn find_matches(requests: [Request], is_open: [Bool]) -> List<Request> {
   matches
 }
 
-fn close_peaks(matches: [Request], round: Size, edit fates: List<Fate>, edit is_open: List<Bool>) {
-  proved require lines_differ(matches), has_no_clash(fates), are_open(is_open, fates)
-  proved require every fate in fates {
+// Gives a round's matches to their peaks, which are then no longer open.
+fn Fates.close(edit self, matches: [Request], round: Size) {
+  spec before = old @by_rank
+
+  proved require lines_differ(matches), has_no_clash(@by_rank)
+  proved require every fate in @by_rank {
     if fate is :matched(credit) { credit.round < round }
   }
 
   proved require every j, each in matches {
-    each.rank < fates.size
-      and fates[each.rank] is :open
+    each.rank < @by_rank.size
+      and @by_rank[each.rank] is :open
       and every i in 0..j { matches[i].rank != each.rank }
   }
 
-  claim fates.size == old fates.size and has_no_clash(fates) and are_open(is_open, fates)
-  claim fates.count(fate => fate is :open)
-    == (old fates).count(fate => fate is :open) - matches.size
-  claim every rank in 0..fates.size {
-    fates[rank] == (old fates)[rank]
-      or any i in 0..matches.size { matches[i].gives(rank, round, fates[rank]) }
+  claim @by_rank.size == before.size and has_no_clash(@by_rank)
+  claim @open_count == old @open_count - matches.size
+  claim every rank in 0..@by_rank.size {
+    @by_rank[rank] == before[rank]
+      or any i in 0..matches.size { matches[i].gives(rank, round, @by_rank[rank]) }
   }
 
-  claim count_matched(fates, round) == matches.size
+  claim count_matched(@by_rank, round) == matches.size
   claim every earlier in 0..round {
-    count_matched(fates, earlier) == count_matched(old fates, earlier)
+    count_matched(@by_rank, earlier) == count_matched(before, earlier)
   }
 
-  claim every earlier in 0..=round { count_open(fates, earlier) == count_open(old fates, earlier) }
+  claim every earlier in 0..=round { count_open(@by_rank, earlier) == count_open(before, earlier) }
 
   for at, request in matches {
-    invariant every i in at..matches.size { fates[matches[i].rank] is :open }
+    invariant every i in at..matches.size { @by_rank[matches[i].rank] is :open }
 
-    fates[request.rank] = :matched(Credit { round, line: request.line })
-    is_open[request.rank] = false
+    @by_rank[request.rank] = :matched(Credit { round, line: request.line })
+    @is_open[request.rank] = false
   }
+
+  @open_count -= matches.size
 }
