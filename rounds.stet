@@ -3,6 +3,7 @@
 
 part proofs/rounds
 
+import hint
 import ./emission { Index }
 import ./line { Line, distance, is_answer }
 import ./optics { Optics, million }
@@ -141,15 +142,14 @@ pub fn run_rounds(
   var fates = Fates(starting_fates(optics, peaks))
   spec at_start = fates.by_rank
   requests = gather_requests(index, optics, chances.size, peaks, fates.by_rank)
-  var winners = List<Winner>(), most_matches = requests.map(list => list.size)
-  for round in 0..chances.size {
-    invariant winners.size == round
-      and fates.by_rank.size == peaks.size
-      and most_matches.size == chances.size
+  var winners = List<Winner>(), contenders = first_contenders(requests)
+  for number in 0..chances.size {
+    invariant winners.size == number and fates.by_rank.size == peaks.size
+    invariant are_contenders(contenders, chances.size)
     invariant every earlier in winners {
       earlier.catalogue < chances.size
         and earlier.score >= least_score
-        and most_matches[earlier.catalogue] == 0
+        and every contender in contenders { contender.catalogue != earlier.catalogue }
     }
 
     // Each round keeps the rules that the result has to meet.
@@ -163,20 +163,19 @@ pub fn run_rounds(
       (fates.by_rank[rank] is :set_aside) == (at_start[rank] is :set_aside)
     }
 
-    winner = find_winner(
+    round = Round {
       requests,
       chances,
-      fates.is_open,
-      fates.open_count,
+      is_open: fates.is_open,
+      open_count: fates.open_count,
       least_score,
-      edit most_matches,
-    ) else break
-    prove count_open(fates.by_rank, round) == fates.open_count
-    fates.close(find_matches(requests[winner.catalogue], fates.is_open), round)
+    }
 
-    // With no matches, it can't reach the least score again.
-    most_matches[winner.catalogue] = 0
-    winners.push(winner)
+    best = round.find_winner(edit contenders) else break
+    catalogue = contenders.remove(best.place).catalogue
+    prove count_open(fates.by_rank, number) == fates.open_count
+    fates.close(find_matches(requests[catalogue], fates.is_open), number)
+    winners.push(Winner { catalogue, score: best.score })
   }
 
   Outcome { winners, fates: fates.by_rank }
@@ -236,6 +235,8 @@ fn gather_requests(
 
   claim Index.nearest.calls.size <= peaks.size
 
+  // A flame spends much of its time in this loop, which is quicker with the registers to itself.
+  hint.no_inline()
   var requests = List.filled(catalogue_count, List<Request>())
   for rank, peak in peaks {
     invariant requests.size == catalogue_count and Index.nearest.calls.size <= rank
@@ -264,140 +265,204 @@ fn gather_requests(
   requests
 }
 
-// Returns the first catalogue with the highest score, if that reaches the least score.
-//
-// Closing peaks never gives a catalogue more matches. So `most_matches` keeps each one's last
-// count, which gives the best score that it can hope for. Catalogues are counted again from the
-// highest hope down, until no hope beats the leader. So their order only matters in a tie.
-fn find_winner(
+// A catalogue that hasn't been named yet. Closing peaks never gives it more matches, so it has at
+// most as many as when they were last counted.
+data Contender { catalogue: Size, most_matches: Size }
+
+// Returns the catalogues that any peak asks for, in order.
+fn first_contenders(requests: [List<Request>]) -> List<Contender> {
+  claim are_contenders(result, requests.size)
+  claim every catalogue, list in requests {
+    list.is_empty() or result.has(Contender { catalogue, most_matches: list.size })
+  }
+
+  var contenders = List<Contender>()
+  contenders.reserve(requests.size)
+  for catalogue, list in requests {
+    invariant are_contenders(contenders, catalogue)
+    invariant every c in 0..catalogue {
+      requests[c].is_empty()
+        or contenders.has(Contender { catalogue: c, most_matches: requests[c].size })
+    }
+
+    if not list.is_empty() {
+      contenders.push(Contender { catalogue, most_matches: list.size })
+    }
+  }
+
+  contenders
+}
+
+// What a round's scores are worked out from, and what the highest has to reach.
+data Round {
   requests: [List<Request>],
   chances: [Int],
   is_open: [Bool],
   open_count: Size,
   least_score: Int,
-  edit most_matches: List<Int>,
-) -> Winner? {
-  proved require least_score >= 1, every chance in chances { chance >= 0 }
-  proved require most_matches.size == chances.size
-  claim most_matches.size == chances.size
-  claim every c in 0..chances.size {
-    if (old most_matches)[c] == 0 { most_matches[c] == 0 }
+}
+
+// The contender at this place in their list can't do better than `best_score` in this round.
+data Hope { place: Size, best_score: Int }
+
+// The contender at this place has been counted in this round, and has exactly this score.
+data Standing { place: Size, score: Int }
+
+// Returns the first contender with the highest score, if that reaches the least score. Counting is
+// the slow part, so contenders are counted from the highest hope down, until no hope beats the
+// leader. Their order then only matters in a tie.
+fn Round.find_winner(self, edit contenders: List<Contender>) -> Standing? {
+  proved require @can_score(contenders)
+  claim are_same_catalogues(contenders, old contenders)
+  claim if result is some(best) { @is_exact(best, contenders) and best.score >= @least_score }
+
+  // No contender is passed over while it can still hope to win.
+  claim every contender in contenders {
+    hope = million * min(contender.most_matches, @open_count)
+      - @chances[contender.catalogue] * @open_count
+    hope < @least_score
+      or (result is some(best)
+        and (-best.score, contenders[best.place].catalogue) <= (-hope, contender.catalogue))
   }
 
-  claim if result is some(best) {
-    best.catalogue < chances.size
-      and best.score >= least_score
-      and (old most_matches)[best.catalogue] > 0
+  favorite = try @highest_hope(contenders)
+  var leader = @count_favorites(favorite, edit contenders)
+
+  // A favorite's last count often still holds, and then nothing has to be put in order.
+  if leader.score < favorite.best_score { leader = @count_rivals(leader, edit contenders) }
+  if leader.score >= @least_score { leader } else { none }
+}
+
+// Returns the first of the highest hopes, if that reaches the least score.
+fn Round.highest_hope(self, contenders: [Contender]) -> Hope? {
+  proved require @can_score(contenders)
+  claim if result is some(favorite) {
+    @is_favorite(favorite, contenders)
+  } else {
+    every contender in contenders { @hope_of(contender) < @least_score }
   }
 
-  claim if result is some(best) {
-    best.catalogue < min(requests.size, chances.size)
-      and best.score
-        == million * find_matches(requests[best.catalogue], is_open).size
-          - chances[best.catalogue] * open_count
-  }
-
-  // No catalogue is passed over while it can still hope to win.
-  claim every c, most in most_matches {
-    hope = million * min(most, open_count) - chances[c] * open_count
-    hope < least_score or (result is some(best) and (-best.score, best.catalogue) <= (-hope, c))
-  }
-
-  spec at_start = most_matches
-  round = Round { requests, chances, is_open, open_count }
-  var favorite = Candidate { catalogue: 0, score: least_score - 1 }
-  for catalogue, most in most_matches {
-    invariant if favorite.score >= least_score {
-      favorite.catalogue < catalogue
-        and favorite.score == round.hope_of(favorite.catalogue, at_start)
+  var highest: Hope? = none, to_reach = @least_score
+  for place, contender in contenders {
+    invariant to_reach == if highest is some(hope) { hope.best_score + 1 } else { @least_score }
+    invariant every earlier in 0..place { @hope_of(contenders[earlier]) < to_reach }
+    invariant if highest is some(hope) {
+      hope.place < place
+        and every earlier in 0..hope.place { @hope_of(contenders[earlier]) < hope.best_score }
     }
 
-    invariant every c in 0..catalogue {
-      round.hope_of(c, at_start) < least_score or favorite.holds_off(c, round.hope_of(c, at_start))
-    }
-
-    // This is quicker than working out the hope, and rules out most catalogues.
-    if million * most <= favorite.score { continue }
-    hope = round.hope(catalogue, most)
-    if hope.score > favorite.score { favorite = hope }
+    best_score = @hope_reaching(to_reach, contender) else continue
+    highest = Hope { place, best_score }
+    to_reach = best_score + 1
   }
 
-  if favorite.score < least_score { return none }
+  highest
+}
 
-  // The favorite's last count often still holds, and then nothing has to be put in order.
-  var leader = round.recount(favorite.catalogue, edit most_matches)
-  if leader == favorite { return leader }
+// Counts the favorite, and then the later contenders with the same hope, until one lives up to it.
+// Returns the best of those.
+fn Round.count_favorites(self, favorite: Hope, edit contenders: List<Contender>) -> Standing {
+  proved require @can_score(contenders), @is_favorite(favorite, contenders)
+  claim are_same_catalogues(contenders, old contenders) and @is_exact(result, contenders)
+  claim if result.score >= favorite.best_score { @is_safe(result, contenders) }
 
-  var rivals = Heap<Candidate>()
-  for catalogue in 0..chances.size {
-    invariant leader.catalogue < min(requests.size, chances.size)
-      and at_start[leader.catalogue] > 0
-      and leader.score
-        == million * find_matches(requests[leader.catalogue], is_open).size
-          - chances[leader.catalogue] * open_count
-    invariant are_rivals(rivals.items(), favorite, at_start)
-    invariant every c in 0..chances.size {
-      round.hope_of(c, most_matches) <= favorite.score
-        or leader.holds_off(c, round.hope_of(c, most_matches))
+  var leader = @count(favorite.place, edit contenders)
+  for place in favorite.place + 1..contenders.size {
+    invariant are_same_catalogues(contenders, old contenders) and @is_exact(leader, contenders)
+    invariant leader.place < place
+    invariant every later in place..contenders.size { contenders[later] == (old contenders)[later] }
+    invariant every earlier in 0..place {
+      hope = @hope_of(contenders[earlier])
+      hope < favorite.best_score or leader.holds_off(earlier, hope)
     }
 
-    invariant every c in 0..catalogue {
-      round.is_out_or_waiting(c, most_matches, least_score, leader, rivals.items())
-    }
-
-    if million * most_matches[catalogue] < least_score { continue }
-    hope = round.hope(catalogue, most_matches[catalogue])
-    if hope.score < least_score or not beats(hope, leader) { continue }
-
-    // Those that tied with the favorite come next, and are in order already.
-    if hope.score == favorite.score {
-      leader = better(leader, round.recount(catalogue, edit most_matches))
-      if leader == hope { return leader }
-    } else {
-      rivals.push(hope, beats)
-    }
+    if leader.score >= favorite.best_score { break }
+    if @hope_reaching(favorite.best_score, contenders[place]) is none { continue }
+    leader = better(leader, @count(place, edit contenders))
   }
 
-  while rivals.pop(beats) is some(hope) and beats(hope, leader) {
+  leader
+}
+
+// Counts the contenders that could still take the lead, and returns the one that ends up with it.
+fn Round.count_rivals(self, first_leader: Standing, edit contenders: List<Contender>) -> Standing {
+  proved require @can_score(contenders)
+  claim are_same_catalogues(contenders, old contenders) and @is_safe(result, contenders)
+  claim result == first_leader or @is_exact(result, contenders)
+
+  var rivals = @rivals_of(first_leader, contenders), leader = first_leader
+  while rivals.pop(is_higher) is some(hope) and hope.at_best().beats(leader) {
     decreases rivals.size
-    invariant are_rivals(rivals.items(), favorite, at_start)
-    invariant every c in 0..chances.size {
-      round.is_out_or_waiting(c, most_matches, least_score, leader, rivals.items())
+    invariant are_same_catalogues(contenders, old contenders)
+    invariant leader == first_leader or @is_exact(leader, contenders)
+    invariant are_rivals(rivals.items(), contenders.size)
+    invariant every place, contender in contenders {
+      @is_out_or_waiting(place, contender, leader, rivals.items())
     }
 
-    leader = better(leader, round.recount(hope.catalogue, edit most_matches))
+    leader = better(leader, @count(hope.place, edit contenders))
   }
 
-  if leader.score >= least_score { leader } else { none }
+  leader
 }
 
-// A catalogue that might win a round, with its score or the best that it can hope for.
-type Candidate = Winner
+// Returns the hopes that beat the leader and reach the least score.
+fn Round.rivals_of(self, leader: Standing, contenders: [Contender]) -> Heap<Hope> {
+  proved require @can_score(contenders)
+  claim are_rivals(result.items(), contenders.size)
+  claim every place, contender in contenders {
+    @is_out_or_waiting(place, contender, leader, result.items())
+  }
 
-// The higher score wins, and the earlier catalogue wins a tie.
-fn beats(one: Candidate, other: Candidate) -> Bool {
-  one.score > other.score or (one.score == other.score and one.catalogue < other.catalogue)
+  to_reach = max(leader.score, @least_score)
+  var rivals = Heap<Hope>()
+  for place, contender in contenders {
+    invariant are_rivals(rivals.items(), contenders.size)
+    invariant every earlier in 0..place {
+      @is_out_or_waiting(earlier, contenders[earlier], leader, rivals.items())
+    }
+
+    best_score = @hope_reaching(to_reach, contender) else continue
+    hope = Hope { place, best_score }
+    if hope.at_best().beats(leader) { rivals.push(hope, is_higher) }
+  }
+
+  rivals
 }
 
-fn better(one: Candidate, other: Candidate) -> Candidate {
-  if beats(one, other) { one } else { other }
+// Returns the best score that a contender can hope for, or none if that's under `score`.
+fn Round.hope_reaching(self, score: Int, contender: Contender) -> Int? {
+  // A chance only lowers a score, so this rules out most contenders before theirs is read.
+  if million * contender.most_matches < score { return none }
+
+  hope = @score(contender.catalogue, min(contender.most_matches, @open_count))
+  if hope >= score { hope } else { none }
 }
 
-// What a round's scores are worked out from.
-data Round { requests: [List<Request>], chances: [Int], is_open: [Bool], open_count: Size }
+// Counts a contender's matches, and keeps that count as its limit.
+fn Round.count(self, place: Size, edit contenders: List<Contender>) -> Standing {
+  edit contender = contenders[place]
+  contender.most_matches = find_matches(@requests[contender.catalogue], @is_open).size
+  Standing { place, score: @score(contender.catalogue, contender.most_matches) }
+}
 
 fn Round.score(self, catalogue: Size, match_count: Size) -> Int {
   million * match_count - @chances[catalogue] * @open_count
 }
 
-fn Round.hope(self, catalogue: Size, most_matches: Size) -> Candidate {
-  Candidate { catalogue, score: @score(catalogue, min(most_matches, @open_count)) }
+// The higher score wins. Contenders are in the catalogues' order, so the earlier place wins a tie.
+fn Standing.beats(self, other: Standing) -> Bool {
+  @score > other.score or (@score == other.score and @place < other.place)
 }
 
-fn Round.recount(self, catalogue: Size, edit most_matches: List<Int>) -> Candidate {
-  most_matches[catalogue] = find_matches(@requests[catalogue], @is_open).size
-  Candidate { catalogue, score: @score(catalogue, most_matches[catalogue]) }
+fn better(one: Standing, other: Standing) -> Standing {
+  if one.beats(other) { one } else { other }
 }
+
+// What a count would give if none of the contender's matches had been lost.
+fn Hope.at_best(self) -> Standing { Standing { place: @place, score: @best_score } }
+
+fn is_higher(one: Hope, other: Hope) -> Bool { one.at_best().beats(other.at_best()) }
 
 // Returns the nearest of the open peaks that ask for each of a catalogue's lines. Those that ask
 // for one line are next to each other, with the shorter and then the earlier first.
