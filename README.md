@@ -168,7 +168,7 @@ of a million lines in 500 uneven catalogues and asks for 50,000 peaks, 20 times 
 a server with AVX-512, that takes about 1.8 s, or 5 ms a build and 1.7 µs a peak, including reading
 the answers. With AVX2 alone it takes about 2.4 s.
 
-`stet build bench/main.stet -o tmp/bench && tmp/bench` times a million lines in 500 catalogues of
+`stet build bench/full_size.stet -o tmp/full_size && tmp/full_size` times a million lines in 500 catalogues of
 other shapes. That gave roughly:
 
 | Catalogues | Building | 20,000 peaks | The same by separate searches |
@@ -271,9 +271,9 @@ layout with the wide one. The other scripts in test/ are:
 
 | Script | What it checks |
 |-|-|
-| full_size.sh | All 50 million of bench/main.stet's answers. |
-| largest.sh | Both sides of the compact layout's limit on a catalogue's length. |
-| most_lines.sh | Both sides of its limit on the total number of lines. This needs 4 GB of memory. |
+| full_size.sh | All 50 million of bench/full_size.stet's answers. |
+| lines_per_catalogue.sh | Both sides of the compact layout's limit on a catalogue's length. |
+| lines_in_all.sh | Both sides of its limit on the total number of lines. This needs 4 GB of memory. |
 | importer.sh | That a program which adds this package can be proved, with claims of its own about the answers. |
 | whole_flames.sh | That a thousand flames take under 10 s, the tally of what they name, and that a long flame with a resolution takes at most three times as long as its kept peaks, plus sorting. |
 | orders.sh | That long flames take at most twice as long with the catalogues going from fewest lines to most, or the reverse, and the answers of three of them. This needs 2 GB of memory. |

@@ -3,7 +3,7 @@
 
 import emission { Index }
 import random
-import ./flames { made_up_catalogues, made_up_peaks }
+import ./made_up { made_up_catalogues, made_up_peaks }
 
 const round_count = 20
 

@@ -3,7 +3,7 @@
 
 import emission { Index, Instrument }
 import random
-import ./flames { longest, made_up_catalogues, shortest }
+import ./made_up { longest, made_up_catalogues, shortest }
 
 const tolerance = 5000
 const flame_count = 1000

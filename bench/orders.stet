@@ -4,7 +4,7 @@
 
 import emission { Analysis, Index, Instrument, Line, Match, Substance }
 import random
-import ./flames { longest, shortest }
+import ./made_up { longest, shortest }
 
 const picometre = 1000
 const least_score = 5_000_000

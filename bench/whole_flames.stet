@@ -4,7 +4,7 @@
 
 import emission { Analysis, Index, Instrument }
 import random
-import ./flames { longest, made_up_catalogues, shortest }
+import ./made_up { longest, made_up_catalogues, shortest }
 
 const picometre = 1000
 

@@ -2,5 +2,5 @@
 # Checks every answer at the spec's full size, in an optimized build.
 set -e
 
-stet build bench/main.stet -o tmp/bench
-tmp/bench
+stet build bench/full_size.stet -o tmp/full_size
+tmp/full_size

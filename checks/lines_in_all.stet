@@ -4,8 +4,13 @@
 import emission { Index, Line }
 
 const catalogue_count = 70
-const most_lines = (1 << 27) - catalogue_count - 65
 const spacing = 100
+
+// The compact layout has to number its blocks below 2^27. It allows a block for each line and each
+// catalogue, and 64 more for the empty levels that fill up the last stretch (`Cascade.has_room`).
+const most_blocks = (1 << 27) - 1
+const spare_blocks = 64
+const most_lines = most_blocks - catalogue_count - spare_blocks
 
 data Mismatch { line_count: Int, peak: Int, catalogue: Int }
 

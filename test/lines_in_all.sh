@@ -3,5 +3,5 @@
 # build.
 set -e
 
-stet build bench/most_lines.stet -o tmp/most_lines
-tmp/most_lines
+stet build checks/lines_in_all.stet -o tmp/lines_in_all
+tmp/lines_in_all
