@@ -185,7 +185,7 @@ The compact layout takes about 6 bytes for each line and 40 for each catalogue, 
 about 19 and 100. The top list grows when there are few catalogues, up to 3 more bytes a line in the
 compact layout and 5 in the wide one.
 
-`sh test/whole_flames.sh` times a thousand flames of 60 peaks against the day's catalogues. Setting up
+`sh test/tolerances.sh` times a thousand flames of 60 peaks against the day's catalogues. Setting up
 takes about 15 ms, and the flames about 0.5 s at a tolerance of 5 pm, or 1.1 s at 5,000 pm. Setting up
 from the compact layout briefly takes up to 16 bytes a line. A flame takes 32 to 64 bytes each time
 that a catalogue has a line within the tolerance of a peak. One flame of 100,000 peaks takes about
@@ -275,5 +275,7 @@ layout with the wide one. The other scripts in test/ are:
 | lines_per_catalogue.sh | Both sides of the compact layout's limit on a catalogue's length. |
 | lines_in_all.sh | Both sides of its limit on the total number of lines. This needs 4 GB of memory. |
 | importer.sh | That a program which adds this package can be proved, with claims of its own about the answers. |
-| whole_flames.sh | That a thousand flames take under 10 s, the tally of what they name, and that a long flame with a resolution takes at most three times as long as its kept peaks, plus sorting. |
+| tally.sh | The tally of what a thousand flames name. |
+| tolerances.sh | That those flames take under 10 s. |
+| resolution.sh | That a long flame with a resolution takes at most three times as long as its kept peaks, plus sorting. |
 | orders.sh | That long flames take at most twice as long with the catalogues going from fewest lines to most, or the reverse, and the answers of three of them. This needs 2 GB of memory. |

@@ -1,11 +1,14 @@
-// Makes up the catalogues and the peaks for a day of flames. Wavelengths are in femtometres.
+// Makes up the catalogues, the peaks and the flames of an analyst's day, for the other programs.
 
 import random
 
+// Wavelengths are in femtometres.
+pub const picometre = 1000
 pub const shortest = 200_000_000
 pub const longest = 900_000_000
 const line_count = 1_000_000
 const peak_count = 50_000
+const flame_count = 1000
 
 // A few are empty, most have some hundreds of lines, and a few share the rest of the million.
 pub fn made_up_catalogues(edit rng: random.Rng) -> List<List<Int>> {
@@ -67,4 +70,28 @@ fn made_up_peak(catalogues: [List<Int>], edit rng: random.Rng) -> Int {
     99 => longest + rng.between(1, 50_000_000)
     else => rng.between(shortest, longest)
   }
+}
+
+// The catalogues that were put in a flame, and the peaks that they gave.
+pub data Flame { substances: List<Int>, peaks: List<Int> }
+
+pub fn made_up_flames(catalogues: [List<Int>], edit rng: random.Rng) -> List<Flame> {
+  List.filled_by(flame_count, _ => made_up_flame(catalogues, edit rng))
+}
+
+// Five substances give 12 peaks each, which are off by up to 2 pm.
+fn made_up_flame(catalogues: [List<Int>], edit rng: random.Rng) -> Flame {
+  var substances = List<Int>(), peaks = List<Int>()
+  while substances.size < 5 {
+    catalogue = rng.below(catalogues.size)
+    lines = catalogues[catalogue]
+    if lines.is_empty() or substances.has(catalogue) { continue }
+    substances.push(catalogue)
+    for _ in 0..12 {
+      peaks.push(lines[rng.below(lines.size)] + rng.between(-2 * picometre, 2 * picometre))
+    }
+  }
+
+  rng.shuffle(edit peaks)
+  Flame { substances, peaks }
 }

@@ -3,9 +3,9 @@
 
 import emission { Index, Instrument }
 import random
-import ./made_up { longest, made_up_catalogues, shortest }
+import ./made_up { longest, made_up_catalogues, picometre, shortest }
 
-const tolerance = 5000
+const tolerance = 5 * picometre
 const flame_count = 1000
 
 // With any higher least score, this flame names nothing.

@@ -4,9 +4,8 @@
 
 import emission { Analysis, Index, Instrument, Line, Match, Substance }
 import random
-import ./made_up { longest, shortest }
+import ./made_up { longest, picometre, shortest }
 
-const picometre = 1000
 const least_score = 5_000_000
 const no_limit = Int.max_value()
 
