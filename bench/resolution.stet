@@ -4,22 +4,13 @@
 import emission { Index, Instrument }
 import random
 import ./made_up { longest, made_up_catalogues, picometre, shortest }
+import ./timing { best_time }
 
 data TooSlow { elapsed: Duration }
 
-// Returns the best of three times, or of more if they're short, since a busy machine can spoil
-// some.
 fn time_long_flame(index: Index, peaks: [Int], resolution: Int) -> Duration {
   instrument = Instrument.new(index, shortest, longest, 5 * picometre, resolution)
-  var best = 1h, tries = 0
-  while tries < 3 or (tries < 20 and best < 20ms) {
-    tries += 1
-    start = Clock.monotonic()
-    _ = instrument.analyze(peaks, 5_000_000)
-    best = min(best, Clock.monotonic() - start)
-  }
-
-  best
+  best_time(3, () => { _ = instrument.analyze(peaks, 5_000_000) })
 }
 
 fn check_resolution(index: Index, peaks: [Int], resolution: Int) {

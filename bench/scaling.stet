@@ -2,6 +2,7 @@
 // number of catalogues, in both layouts. It exits with 1 if it isn't.
 
 import emission { Index }
+import ./timing { best_time }
 
 // Wavelengths in the first unit get the compact layout, and those in the second get the wide one.
 const units = [1, 1 << 32]
@@ -25,15 +26,12 @@ fn evenly_spaced(shape: Shape, unit: Int) -> Index {
 }
 
 // There are few peaks, so that what they read stays in the cache and only the work is timed.
-fn time_round(index: Index, unit: Int, repeats: Int, edit checksum: Int) -> Duration {
-  start = Clock.monotonic()
+fn ask_round(index: Index, unit: Int, repeats: Int, edit checksum: Int) {
   for _ in 0..repeats {
     for i in 1..=peak_count {
       checksum += index.nearest(unit * (spectrum_width / peak_count) * i)[0]?.position else 0
     }
   }
-
-  Clock.monotonic() - start
 }
 
 // Returns the seconds that a round takes for each catalogue. Rounds are short, and the best is
@@ -41,11 +39,7 @@ fn time_round(index: Index, unit: Int, repeats: Int, edit checksum: Int) -> Dura
 fn time_per_catalogue(shape: Shape, unit: Int, edit checksum: Int) -> F64 {
   index = evenly_spaced(shape, unit)
   repeats = 100.ceil_div(shape.catalogue_count)
-  var best = 1h
-  for _ in 0..round_count {
-    best = min(best, time_round(index, unit, repeats, edit checksum))
-  }
-
+  best = best_time(round_count, () => ask_round(index, unit, repeats, edit checksum))
   best.float_seconds() / F64(repeats * shape.catalogue_count)
 }
 
