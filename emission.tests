@@ -2,6 +2,7 @@ import cores
 import random
 import sim
 import tasks
+import ./tests/layouts
 
 // The spec's own yardstick: a separate binary search of one catalogue.
 fn search(wavelengths: [Int], peak: Int) -> Line? {
@@ -103,13 +104,10 @@ test "the ends of Int's range are ordinary wavelengths" {
   }
 }
 
-// Wavelengths in the first unit get the compact layout, and those in the second get the wide one.
-const units = [1, 1 << 40]
-
 test "the compact layout is used where it fits" {
-  (fine, coarse) = (units[1], units[0])
-  expect Index([[], [coarse, 9 * coarse], [0]]).layout is :compact(_)
-  expect Index([[], [fine, 9 * fine], [0]]).layout is :wide(_)
+  (compact_unit, wide_unit) = (layouts.Layout.compact.unit, layouts.Layout.wide.unit)
+  expect Index([[], [compact_unit, 9 * compact_unit], [0]]).layout is :compact(_)
+  expect Index([[], [wide_unit, 9 * wide_unit], [0]]).layout is :wide(_)
   expect Index([[-5], [(1 << 31) - 6]]).layout is :compact(_)
   expect Index([[-5], [(1 << 31) - 5]]).layout is :wide(_)
 }
@@ -123,28 +121,26 @@ fn uneven_catalogue(unit: Int, edit rng: random.Rng) -> List<Int> {
   List.filled_by(size, _ => unit * (start + rng.below(width))).sorted()
 }
 
-test "a cascade of uneven catalogues is right for every peak" {
-  unit = each(units)
-  var rng = random.new(each(0..20))
-  catalogues = List.filled_by(40, _ => uneven_catalogue(unit, edit rng))
+// Tries peaks this far apart, from before the first line to after the last, in both layouts.
+fn expect_uneven_answers(catalogue_count: Int, seed: Int, stride: Int) {
+  unit = each(layouts.Layout.all).unit
+  var rng = random.new(seed)
+  catalogues = List.filled_by(catalogue_count, _ => uneven_catalogue(unit, edit rng))
   index = Index(catalogues)
-  for step in -1..=512 {
+  for step in -1..=512 by stride {
     peak = unit * step
     expect index.nearest(peak) == catalogues.map(wavelengths => search(wavelengths, peak))
   }
 }
 
+test "a cascade of uneven catalogues is right for every peak" {
+  expect_uneven_answers(catalogue_count: 40, seed: each(0..20), stride: 1)
+}
+
 // Up to 64 catalogues, each is a stretch of its own. These counts fill the stretches unevenly.
 test "any number of catalogues is right, however it's cut into stretches" {
   count = each(1, 15, 16, 17, 63, 64, 65, 97, 128, 129, 200)
-  unit = each(units)
-  var rng = random.new(count)
-  catalogues = List.filled_by(count, _ => uneven_catalogue(unit, edit rng))
-  index = Index(catalogues)
-  for step in -1..=512 by 9 {
-    peak = unit * step
-    expect index.nearest(peak) == catalogues.map(wavelengths => search(wavelengths, peak))
-  }
+  expect_uneven_answers(catalogue_count: count, seed: count, stride: 9)
 }
 
 // Large catalogues, each shaped to show a different cost that could grow too fast.
@@ -179,15 +175,15 @@ fn build_within(limits: tasks.Limits, catalogues: [List<Int>]) {
 // Unlike the claim on `numbers_kept`, this sees every field, spare room, and what's only used while
 // building.
 test "memory is in proportion to the lines and the catalogues" {
-  (unit, bytes_per_line) = each((units[0], 12), (units[1], 28))
-  catalogues = each(Shape.all).catalogues(unit)
+  (layout, bytes_per_line) = each((layouts.Layout.compact, 12), (layouts.Layout.wide, 28))
+  catalogues = each(Shape.all).catalogues(layout.unit)
   memory = bytes_per_line * catalogues.sum(list => list.size) + 128 * catalogues.size
   expect build_within(tasks.Limits { memory }, catalogues) succeeds
 }
 
 // A test's CPU time is a count of calls and loop passes, so a slow or busy machine doesn't matter.
 test "the work of building is in proportion to the lines and the catalogues" {
-  catalogues = each(Shape.all).catalogues(each(units))
+  catalogues = each(Shape.all).catalogues(each(layouts.Layout.all).unit)
   time = 1us * (catalogues.sum(list => list.size) / 10 + catalogues.size)
   expect build_within(tasks.Limits { cpu: :total(time) }, catalogues) succeeds
 }
@@ -195,7 +191,7 @@ test "the work of building is in proportion to the lines and the catalogues" {
 // The claims count only the top search and the blocks. This counts all of a query's work, and a
 // binary search of each catalogue would take it well over the limit.
 test "the work of a query is in proportion to the catalogues, however many lines there are" {
-  unit = each(units)
+  unit = each(layouts.Layout.all).unit
   catalogues = each(Shape.all).catalogues(unit)
   index = Index(catalogues)
   peaks = List.filled_by(20, i => unit * ((1 << i) - 2))
@@ -212,7 +208,7 @@ test "a build that goes over either limit is noticed" {
 }
 
 test "the work of setting up an instrument is in proportion to the lines and the catalogues" {
-  unit = each(units)
+  unit = each(layouts.Layout.all).unit
   catalogues = each(Shape.all).catalogues(unit)
   index = Index(catalogues)
   time = 1us * (catalogues.sum(list => list.size) / 10 + catalogues.size)
@@ -223,7 +219,7 @@ test "the work of setting up an instrument is in proportion to the lines and the
 
 // The range is so long that every chance is about 0, so the rounds go on while any peak can match.
 test "the work of a flame doesn't grow with the number of lines" {
-  unit = each(units)
+  unit = each(layouts.Layout.all).unit
   catalogues = each(Shape.all).catalogues(unit)
   instrument = Instrument(Index(catalogues), 0, Int.max_value(), 0)
   peaks = List.filled_by(20, i => unit * i * i)
@@ -243,7 +239,7 @@ test "a flame of 100,000 peaks has the same limit on its work, whatever the reso
 }
 
 test "instruments share their index's memory" {
-  catalogues = Shape.few.catalogues(each(units))
+  catalogues = Shape.few.catalogues(each(layouts.Layout.all).unit)
   limits = tasks.Limits { memory: 40 * catalogues.sum(list => list.size) }
   expect tasks.isolated(limits, f: () => {
     index = Index(catalogues)
