@@ -256,7 +256,7 @@ resolution and without:
 
 The work of setting up, and of a flame apart from its count of lookups, is only tested too, on the
 same five shapes and on 100,000 peaks. So is that neither the order of the catalogues nor the peaks
-that are set aside add much to the work of the rounds, which tests/work.tests tries on generated
+that are set aside add much to the work of the rounds, which tests/instrument_costs.tests tries on generated
 catalogues.
 
 Your own proofs get two facts from `Index.nearest` with no steps: a line's position is in range, and

@@ -1,7 +1,6 @@
-import cores
+// The index's answers. What it costs, and all of an instrument, are tested in tests/.
+
 import random
-import sim
-import tasks
 import ./tests/layouts
 
 // The spec's own yardstick: a separate binary search of one catalogue.
@@ -141,115 +140,4 @@ test "a cascade of uneven catalogues is right for every peak" {
 test "any number of catalogues is right, however it's cut into stretches" {
   count = each(1, 15, 16, 17, 63, 64, 65, 97, 128, 129, 200)
   expect_uneven_answers(catalogue_count: count, seed: count, stride: 9)
-}
-
-// Large catalogues, each shaped to show a different cost that could grow too fast.
-type Shape =
-  | even      // The spec's million lines in 500 catalogues.
-  | few       // Every catalogue has bridges from the top list.
-  | many      // There are far more catalogues than lines in each.
-  | lopsided  // Many empty catalogues borrow from one long one.
-  | repeated  // One catalogue is two long runs of repeats.
-
-fn Shape.catalogues(self, unit: Int) -> List<List<Int>> {
-  match self {
-    :even => interleaved(500, 2000, unit)
-    :few => interleaved(64, 4000, unit)
-    :many => interleaved(20_000, 2, unit)
-    :lopsided => List.filled(2000, List<Int>()) + interleaved(1, 200_000, unit)
-    :repeated => [List.filled(100_000, 0) + List.filled(100_000, unit)]
-  }
-}
-
-fn interleaved(catalogue_count: Int, lines_each: Int, unit: Int) -> List<List<Int>> {
-  List.filled_by(catalogue_count, number => {
-    List.filled_by(lines_each, i => unit * (i * catalogue_count + number))
-  })
-}
-
-// Builds an index and asks it for one peak. It fails if that goes over a limit.
-fn build_within(limits: tasks.Limits, catalogues: [List<Int>]) {
-  _ = tasks.isolated(limits, f: () => Index(catalogues).nearest(0).size)
-}
-
-// Unlike the claim on `numbers_kept`, this sees every field, spare room, and what's only used while
-// building.
-test "memory is in proportion to the lines and the catalogues" {
-  (layout, bytes_per_line) = each((layouts.Layout.compact, 12), (layouts.Layout.wide, 28))
-  catalogues = each(Shape.all).catalogues(layout.unit)
-  memory = bytes_per_line * catalogues.sum(list => list.size) + 128 * catalogues.size
-  expect build_within(tasks.Limits { memory }, catalogues) succeeds
-}
-
-// A test's CPU time is a count of calls and loop passes, so a slow or busy machine doesn't matter.
-test "the work of building is in proportion to the lines and the catalogues" {
-  catalogues = each(Shape.all).catalogues(each(layouts.Layout.all).unit)
-  time = 1us * (catalogues.sum(list => list.size) / 10 + catalogues.size)
-  expect build_within(tasks.Limits { cpu: :total(time) }, catalogues) succeeds
-}
-
-// The claims count only the top search and the blocks. This counts all of a query's work, and a
-// binary search of each catalogue would take it well over the limit.
-test "the work of a query is in proportion to the catalogues, however many lines there are" {
-  unit = each(layouts.Layout.all).unit
-  catalogues = each(Shape.all).catalogues(unit)
-  index = Index(catalogues)
-  peaks = List.filled_by(20, i => unit * ((1 << i) - 2))
-  nanoseconds_each = 130 * catalogues.size + 3000
-  limits = tasks.Limits { cpu: :total(1us * (peaks.size * nanoseconds_each / 1000)) }
-  expect tasks.isolated(limits, f: () => peaks.sum(peak => index.nearest(peak).size))
-    == peaks.size * catalogues.size
-}
-
-test "a build that goes over either limit is noticed" {
-  sim.allow_panics(1)
-  limits = each(tasks.Limits { memory: 1 << 20 }, tasks.Limits { cpu: :total(1ms) })
-  expect build_within(limits, Shape.few.catalogues(1)) fails tasks.StopReport { .. }
-}
-
-test "the work of setting up an instrument is in proportion to the lines and the catalogues" {
-  unit = each(layouts.Layout.all).unit
-  catalogues = each(Shape.all).catalogues(unit)
-  index = Index(catalogues)
-  time = 1us * (catalogues.sum(list => list.size) / 10 + catalogues.size)
-  expect tasks.isolated(tasks.Limits { cpu: :total(time) }, f: () => {
-    Instrument(index, 0, unit << 20, unit).chances.size
-  }) == catalogues.size
-}
-
-// The range is so long that every chance is about 0, so the rounds go on while any peak can match.
-test "the work of a flame doesn't grow with the number of lines" {
-  unit = each(layouts.Layout.all).unit
-  catalogues = each(Shape.all).catalogues(unit)
-  instrument = Instrument(Index(catalogues), 0, Int.max_value(), 0)
-  peaks = List.filled_by(20, i => unit * i * i)
-  nanoseconds_each = 200 * catalogues.size + 5000
-  limits = tasks.Limits { cpu: :total(1us * (peaks.size * nanoseconds_each / 1000)) }
-  expect tasks.isolated(limits, f: () => instrument.analyze(peaks, 1).substances.size) > 0
-}
-
-// A resolution of 1 keeps every peak here. Comparing each with all those kept would be far too
-// slow.
-test "a flame of 100,000 peaks has the same limit on its work, whatever the resolution" {
-  (resolution, kept) = each((0, 100_000), (1, 100_000), (2, 50_000), (100_000, 1))
-  instrument = Instrument(Index([]), 0, 99_999, 0, resolution)
-  peaks = List.filled_by(100_000, i => i * 7919 % 100_000)
-  limits = tasks.Limits { cpu: :total(2us * peaks.size) }
-  expect tasks.isolated(limits, f: () => instrument.analyze(peaks, 1).unexplained.size) == kept
-}
-
-test "instruments share their index's memory" {
-  catalogues = Shape.few.catalogues(each(layouts.Layout.all).unit)
-  limits = tasks.Limits { memory: 40 * catalogues.sum(list => list.size) }
-  expect tasks.isolated(limits, f: () => {
-    index = Index(catalogues)
-    List.filled_by(10, tolerance => Instrument(index, 0, 999, tolerance)).size
-  }) == 10
-}
-
-test "one instrument serves several cores at once" {
-  instrument = Instrument(Index(interleaved(8, 3, 1)), 0, 999, 0)
-  flames = List.filled_by(8, number => [number, number + 8, number + 16])
-  named = cores.map(flames, peaks => instrument.analyze(peaks, 1).substances[0].catalogue)
-  expect named == [0, 1, 2, 3, 4, 5, 6, 7]
 }

@@ -1,3 +1,4 @@
+import cores
 import emission { Analysis, Index, Instrument, Line, Match, Refusal, Substance }
 import random
 import ./model
@@ -29,6 +30,14 @@ test "one index serves several instruments, and still answers peaks" {
   (sharp, blurred) = (Instrument(index, 0, 99, 0), Instrument(index, 0, 99, 5))
   expect sharp.chances == [20_000] and blurred.chances == [210_000]
   expect index.nearest(19)[0]?.wavelength == 20
+}
+
+test "one instrument serves several cores at once" {
+  // Each flame is all the lines of one catalogue.
+  flames = List.filled_by(8, number => List.filled_by(3, i => number + 8 * i))
+  instrument = Instrument(Index(flames), 0, 999, 0)
+  found = cores.map(flames, peaks => instrument.analyze(peaks, 1).substances[0].catalogue)
+  expect found == [0, 1, 2, 3, 4, 5, 6, 7]
 }
 
 test "chances are exact over all of Int's range" {

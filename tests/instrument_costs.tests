@@ -1,20 +1,60 @@
-// Compares the work of one flame with another's. Work is a count of calls and loop passes, so a
-// slow or busy machine doesn't matter.
+// The memory and the work that instruments and their flames take. costs.tests says why work is
+// measured in two ways.
 
 import emission { Index, Instrument }
 import random
-import runtime
+import tasks
+import ./costs { PeakAllowance, Shape, line_count, one_pass_limit, steps_of }
+import ./layouts { Layout }
 
 const highest = Int.max_value()
 
-fn steps_so_far() -> Int {
-  runtime.read(:test_steps) else panic("a test counts its steps")
+// ## Setting up
+
+test "the work of setting up an instrument is in proportion to the lines and the catalogues" {
+  layout = each(Layout.all)
+  catalogues = each(Shape.all).catalogues(layout)
+  index = Index(catalogues)
+  expect tasks.isolated(one_pass_limit(catalogues), f: () => {
+    Instrument(index, 0, layout.unit << 20, layout.unit).chances.size
+  }) == catalogues.size
 }
 
+test "instruments share their index's memory" {
+  catalogues = Shape.few.catalogues(each(Layout.all))
+  limits = tasks.Limits { memory: 40 * line_count(catalogues) }
+  expect tasks.isolated(limits, f: () => {
+    index = Index(catalogues)
+    List.filled_by(10, tolerance => Instrument(index, 0, 999, tolerance)).size
+  }) == 10
+}
+
+// ## Limits on a flame
+
+// The range is so long that every chance is about 0, so the rounds go on while any peak can match.
+test "the work of a flame doesn't grow with the number of lines" {
+  layout = each(Layout.all)
+  catalogues = each(Shape.all).catalogues(layout)
+  instrument = Instrument(Index(catalogues), 0, highest, 0)
+  peaks = List.filled_by(20, i => layout.unit * i * i)
+  limits = PeakAllowance { fixed: 5000, per_catalogue: 200 }.limit(peaks.size, catalogues.size)
+  expect tasks.isolated(limits, f: () => instrument.analyze(peaks, 1).substances.size) > 0
+}
+
+// A resolution of 1 keeps every peak here. Comparing each with all those kept would be far too
+// slow.
+test "a flame of 100,000 peaks has the same limit on its work, whatever the resolution" {
+  (resolution, kept) = each((0, 100_000), (1, 100_000), (2, 50_000), (100_000, 1))
+  instrument = Instrument(Index([]), 0, 99_999, 0, resolution)
+  peaks = List.filled_by(100_000, i => i * 7919 % 100_000)
+  limits = tasks.Limits { cpu: :total(2us * peaks.size) }
+  expect tasks.isolated(limits, f: () => instrument.analyze(peaks, 1).unexplained.size) == kept
+}
+
+// ## One flame compared with another
+
 fn work_of(instrument: Instrument, peaks: [Int], least_score: Int) -> Int {
-  start = steps_so_far()
-  _ = instrument.analyze(peaks, least_score)
-  steps_so_far() - start
+  steps_of(() => { _ = instrument.analyze(peaks, least_score) })
 }
 
 // This leaves out sorting the peaks and looking them up, which would swamp the rest in a flame
