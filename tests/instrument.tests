@@ -1,3 +1,5 @@
+// An instrument's answers. What they cost is tested in instrument_costs.tests.
+
 import cores
 import emission { Analysis, Index, Instrument, Line, Match, Refusal, Substance }
 import random
@@ -16,14 +18,47 @@ fn four_catalogues() -> Instrument {
   )
 }
 
-test "a chance is the share of the range that's near a line, rounded down" {
-  expect four_catalogues().chances == [1_000_000, 15_000, 0, 10_000]
-  expect Instrument(Index([[1]]), 0, 2, 0).chances == [333_333]
+// A match is written as its peak's number, its wavelength and its position.
+fn named(catalogue: Size, chance: Int, score: Int, matches: [(Int, Int, Int)]) -> Substance {
+  Substance {
+    catalogue,
+    chance,
+    score,
+    matches: matches.map(((peak, wavelength, position)) => {
+      Match { peak, line: Line { wavelength, position } }
+    }),
+  }
 }
 
-test "overlapping lines count once, and a line outside the range counts too" {
-  expect Instrument(Index([[10, 10, 10, 12, 101], [10, 14]]), 0, 99, 2).chances == [80_000, 90_000]
+// ## Refusals
+
+test "a reversed range is refused, and otherwise a negative tolerance is" {
+  expect Instrument(Index([]), 5, 4, each(0, -1)) fails Refusal.reversed_range
+  expect Instrument(Index([]), 5, 5, -1) fails Refusal.negative_tolerance
+  expect Instrument(Index([]), 5, 5, 0) succeeds
 }
+
+test "a negative resolution is refused, if the range and the tolerance are accepted" {
+  resolution = each(-1, lowest)
+  expect Instrument(Index([]), 5, 4, each(0, -1), resolution) fails Refusal.reversed_range
+  expect Instrument(Index([]), 5, 5, -1, resolution) fails Refusal.negative_tolerance
+  expect Instrument(Index([]), 5, 5, 0, resolution) fails Refusal.negative_resolution
+}
+
+test "a least score under 1 is refused, even with no peaks" {
+  expect four_catalogues().analyze([], each(0, -1, lowest)) fails Refusal.least_score_too_low
+}
+
+test "each refusal has its own words" {
+  expect Refusal.all.map(refusal => "{refusal}") == [
+    "the range's shortest wavelength is longer than its longest",
+    "the tolerance is negative",
+    "the least score is under 1",
+    "the resolution is negative",
+  ]
+}
+
+// ## Sharing
 
 test "one index serves several instruments, and still answers peaks" {
   index = Index([[10, 20]])
@@ -40,6 +75,17 @@ test "one instrument serves several cores at once" {
   expect found == [0, 1, 2, 3, 4, 5, 6, 7]
 }
 
+// ## Chances
+
+test "a chance is the share of the range that's near a line, rounded down" {
+  expect four_catalogues().chances == [1_000_000, 15_000, 0, 10_000]
+  expect Instrument(Index([[1]]), 0, 2, 0).chances == [333_333]
+}
+
+test "overlapping lines count once, and a line outside the range counts too" {
+  expect Instrument(Index([[10, 10, 10, 12, 101], [10, 14]]), 0, 99, 2).chances == [80_000, 90_000]
+}
+
 test "chances are exact over all of Int's range" {
   index = Index([[lowest], [highest], [lowest, highest], [0]])
   expect Instrument(index, lowest, highest, highest).chances
@@ -47,34 +93,7 @@ test "chances are exact over all of Int's range" {
   expect Instrument(Index([[0], []]), lowest, highest, highest).chances == [999_999, 0]
 }
 
-test "a reversed range is refused, and otherwise a negative tolerance is" {
-  expect Instrument(Index([]), 5, 4, each(0, -1)) fails Refusal.reversed_range
-  expect Instrument(Index([]), 5, 5, -1) fails Refusal.negative_tolerance
-  expect Instrument(Index([]), 5, 5, 0) succeeds
-}
-
-// A match is written as its peak's number, its wavelength and its position.
-fn named(catalogue: Size, chance: Int, score: Int, matches: [(Int, Int, Int)]) -> Substance {
-  Substance {
-    catalogue,
-    chance,
-    score,
-    matches: matches.map(((peak, wavelength, position)) => {
-      Match { peak, line: Line { wavelength, position } }
-    }),
-  }
-}
-
-test "a dense catalogue isn't named, though it's near every peak" {
-  expect four_catalogues().analyze([702, 100, 1000, 199, 498, 301, 850], 1) == Analysis {
-    substances: [
-      named(1, 15_000, 2_910_000, [(1, 100, 0), (3, 200, 1), (5, 300, 2)]),
-      named(3, 10_000, 1_970_000, [(0, 700, 1), (4, 500, 0)]),
-    ],
-    unexplained: [6],
-    set_aside: [2],
-  }
-}
+// ## Matches
 
 test "a line outside the range can match, but a peak outside it is set aside" {
   instrument = Instrument(Index([[10, 10, 10, 12, 101]]), 0, 99, 2)
@@ -90,6 +109,48 @@ test "a line matches the nearest, shorter, earlier peak, and the losers try no o
     substances: [named(0, 90_000, 640_000, [(1, 10, 0)])],
     unexplained: [0, 2, 3],
     set_aside: [],
+  }
+}
+
+test "a repeated peak is matched once, and its substance isn't named again" {
+  expect Instrument(Index([[1]]), 0, 2, 0).analyze([1, 1, 1], 1) == Analysis {
+    substances: [named(0, 333_333, 1, [(0, 1, 0)])],
+    unexplained: [1, 2],
+    set_aside: [],
+  }
+}
+
+test "distances are exact over all of Int's range" {
+  instrument = Instrument(Index([[lowest], [highest]]), lowest, highest, highest)
+  expect instrument.analyze([-1], 1).substances == [named(0, 500_000, 500_000, [(0, lowest, 0)])]
+  expect instrument.analyze([0], 1).substances == [named(1, 500_000, 500_000, [(0, highest, 0)])]
+  expect instrument.analyze([highest, lowest], 1).unexplained == [0, 1]
+}
+
+test "a range can be one wavelength" {
+  instrument = Instrument(Index([[3], [8], []]), 5, 5, 2)
+  expect instrument.chances == [1_000_000, 0, 0]
+  expect instrument.analyze([5, 4, 6], 1)
+    == Analysis { substances: [], unexplained: [0], set_aside: [1, 2] }
+}
+
+test "no catalogues, or no peaks, names nothing" {
+  expect Instrument(Index([]), 0, 9, 1).analyze([5, 10], 1)
+    == Analysis { substances: [], unexplained: [0], set_aside: [1] }
+  expect four_catalogues().analyze([], 1)
+    == Analysis { substances: [], unexplained: [], set_aside: [] }
+}
+
+// ## Rounds
+
+test "a dense catalogue isn't named, though it's near every peak" {
+  expect four_catalogues().analyze([702, 100, 1000, 199, 498, 301, 850], 1) == Analysis {
+    substances: [
+      named(1, 15_000, 2_910_000, [(1, 100, 0), (3, 200, 1), (5, 300, 2)]),
+      named(3, 10_000, 1_970_000, [(0, 700, 1), (4, 500, 0)]),
+    ],
+    unexplained: [6],
+    set_aside: [2],
   }
 }
 
@@ -173,14 +234,6 @@ test "a runner-up can fall to last, and the two that pass it can tie" {
   }
 }
 
-test "a repeated peak is matched once, and its substance isn't named again" {
-  expect Instrument(Index([[1]]), 0, 2, 0).analyze([1, 1, 1], 1) == Analysis {
-    substances: [named(0, 333_333, 1, [(0, 1, 0)])],
-    unexplained: [1, 2],
-    set_aside: [],
-  }
-}
-
 test "a flame with too many peaks names nothing, until the tolerance is narrowed" {
   index = Index([[10, 30]])
   nine: List<Int> = [10, 30, 50, 55, 60, 65, 70, 75, 80]
@@ -200,46 +253,7 @@ test "a flame with too many peaks names nothing, until the tolerance is narrowed
   }
 }
 
-test "distances are exact over all of Int's range" {
-  instrument = Instrument(Index([[lowest], [highest]]), lowest, highest, highest)
-  expect instrument.analyze([-1], 1).substances == [named(0, 500_000, 500_000, [(0, lowest, 0)])]
-  expect instrument.analyze([0], 1).substances == [named(1, 500_000, 500_000, [(0, highest, 0)])]
-  expect instrument.analyze([highest, lowest], 1).unexplained == [0, 1]
-}
-
-test "a range can be one wavelength" {
-  instrument = Instrument(Index([[3], [8], []]), 5, 5, 2)
-  expect instrument.chances == [1_000_000, 0, 0]
-  expect instrument.analyze([5, 4, 6], 1)
-    == Analysis { substances: [], unexplained: [0], set_aside: [1, 2] }
-}
-
-test "no catalogues, or no peaks, names nothing" {
-  expect Instrument(Index([]), 0, 9, 1).analyze([5, 10], 1)
-    == Analysis { substances: [], unexplained: [0], set_aside: [1] }
-  expect four_catalogues().analyze([], 1)
-    == Analysis { substances: [], unexplained: [], set_aside: [] }
-}
-
-test "a least score under 1 is refused, even with no peaks" {
-  expect four_catalogues().analyze([], each(0, -1, lowest)) fails Refusal.least_score_too_low
-}
-
-test "each refusal has its own words" {
-  expect Refusal.all.map(refusal => "{refusal}") == [
-    "the range's shortest wavelength is longer than its longest",
-    "the tolerance is negative",
-    "the least score is under 1",
-    "the resolution is negative",
-  ]
-}
-
-test "a negative resolution is refused, if the range and the tolerance are accepted" {
-  resolution = each(-1, lowest)
-  expect Instrument(Index([]), 5, 4, each(0, -1), resolution) fails Refusal.reversed_range
-  expect Instrument(Index([]), 5, 5, -1, resolution) fails Refusal.negative_tolerance
-  expect Instrument(Index([]), 5, 5, 0, resolution) fails Refusal.negative_resolution
-}
+// ## Echoes
 
 test "echoes aren't credited to another substance, and don't count in a score" {
   instrument = Instrument(Index([[100, 200], [103, 203]]), 0, 999, 2, resolution: 3)
@@ -367,6 +381,8 @@ test "README.md's flame is the same with an echo, apart from what's set aside" {
   instrument = Instrument(index, 400_000, 800_000, 10, resolution: 9)
   expect instrument.analyze(flame + [589_006], 1_500_000) == Analysis { ..clean, set_aside: [2, 7] }
 }
+
+// ## Generated inputs, against the slow model
 
 // With so few values, lines often overlap, and distances and scores often tie.
 type Crowded = Int where -20 <= it <= 20
