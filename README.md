@@ -157,7 +157,7 @@ waits for memory.
 
 An instrument works out its chances in one pass over the lines (optics.stet), which the compact layout
 reads back from its blocks. A flame's peaks are sorted, one pass sets the echoes aside, and the kept
-peaks are looked up once. The rounds only see the lines that were within the tolerance (rounds.stet).
+peaks are looked up once. The rounds only see the lines that were within the tolerance (flame.stet).
 A catalogue's matches never grow, so its last count limits its score. Each round counts catalogues
 again from the highest limit down, and stops when none of the rest could win.
 

@@ -8,14 +8,11 @@ pub module
 part instrument, proofs/instrument
 
 import ./compact { Compact, are_ordinary }
+import ./flame { Fate, Winner, are_sifted, count_matched, count_open, name_substances }
 import ./level
-import ./line { are_answers, line_count }
+import ./line { are_answers, distance, is_answer, line_count }
 import ./optics { Optics, repeats_are_ignored }
 import ./proofs/keys { is_ascending }
-import ./rounds {
-  Fate, Winner, are_scored, are_sifted, count_matched, count_open, has_no_clash, may_match,
-  run_rounds,
-}
 import ./top
 import ./wide { Wide, too_many_lines }
 

@@ -165,7 +165,7 @@ pub fn Instrument.analyze(self, peaks: [Int], least_score: Int) -> Analysis fail
 
   // What's named depends only on the sorted peaks.
   claim if succeeds {
-    result.names(run_rounds(@index, @optics, @chances, peaks.sorted(), least_score).winners)
+    result.names(name_substances(@index, @optics, @chances, peaks.sorted(), least_score).winners)
   }
 
   claim Index.nearest.calls.size <= peaks.size
@@ -174,7 +174,8 @@ pub fn Instrument.analyze(self, peaks: [Int], least_score: Int) -> Analysis fail
   if least_score < 1 { fail :least_score_too_low }
 
   numbers = ascending_order(peaks)
-  outcome = run_rounds(@index, @optics, @chances, numbers.map(number => peaks[number]), least_score)
+  outcome =
+    name_substances(@index, @optics, @chances, numbers.map(number => peaks[number]), least_score)
 
   ranks = invert(numbers)
   fates = ranks.map(rank => outcome.fates[rank])
@@ -191,6 +192,15 @@ pub fn Instrument.analyze(self, peaks: [Int], least_score: Int) -> Analysis fail
   analysis = @report(outcome.winners, fates)
   proof echoes_keep_their_numbers(@optics, peaks, numbers, ranks, outcome.fates, analysis)
   analysis
+}
+
+// Whether this is the catalogue's nearest line to a peak in the range, and is within the tolerance.
+internal spec fn may_match(wavelengths: [Int], optics: Optics, peak: Int, line: Line) -> Bool {
+  opaque
+
+  optics.shortest <= peak <= optics.longest
+    and is_answer(wavelengths, peak, line)
+    and distance(line.wavelength, peak) <= optics.tolerance
 }
 
 spec fn Analysis.times_reported(self, peak: Int) -> Int {

@@ -1,52 +1,6 @@
-// What a catalogue's requests mean, why those for one line are next to each other, and what's known
-// partway through a round.
+// What's known partway through a round.
 
-part of rounds
-
-// Whether these come from the first `count` peaks, in order, and each could be a match.
-spec fn are_requests(
-  requests: [Request],
-  wavelengths: [Int],
-  optics: Optics,
-  peaks: [Int],
-  count: Int,
-) -> Bool {
-  every j in 0..requests.size {
-    requests[j].rank < min(count, peaks.size)
-      and may_match(wavelengths, optics, peaks[requests[j].rank], requests[j].line)
-      and every i in 0..j { requests[i].rank < requests[j].rank }
-  }
-}
-
-spec fn lines_ascend(requests: [Request]) -> Bool {
-  every j in 0..requests.size {
-    every i in 0..j { requests[i].line.wavelength <= requests[j].line.wavelength }
-  }
-}
-
-// Whether they ascend with no repeats.
-spec fn lines_differ(requests: [Request]) -> Bool {
-  every j in 0..requests.size {
-    every i in 0..j { requests[i].line.wavelength < requests[j].line.wavelength }
-  }
-}
-
-// Whether granting this request in a round gives the peak of that rank this fate.
-spec fn Request.gives(self, rank: Int, round: Int, fate: Fate) -> Bool {
-  @rank == rank and fate is :matched(credit) and credit.round == round and credit.line == @line
-}
-
-// A longer peak never has a shorter nearest line.
-proof fn requests_ascend(requests: [Request], wavelengths: [Int], optics: Optics, peaks: [Int]) {
-  require is_ascending(peaks), are_requests(requests, wavelengths, optics, peaks, peaks.size)
-  claim lines_ascend(requests)
-}
-
-// Whether the flags say which fates are open.
-spec fn are_open(is_open: [Bool], fates: [Fate]) -> Bool {
-  is_open.size == fates.size
-    and every rank in 0..fates.size { is_open[rank] == (fates[rank] is :open) }
-}
+part of flame
 
 // Whether these are among the first `count` catalogues, in order.
 spec fn are_contenders(contenders: [Contender], count: Int) -> Bool {
