@@ -5,10 +5,13 @@
 
 pub module
 
-part instrument, proofs/instrument
+part instrument, terms, proofs/instrument
 
 import ./compact { Compact, are_ordinary }
-import ./flame { Fate, Winner, are_sifted, count_matched, count_open, name_substances }
+import ./flame {
+  Fate, Winner, are_sifted, ascending_order, count_matched, count_open, invert, name_substances,
+  report,
+}
 import ./level
 import ./line { are_answers, distance, is_answer, line_count }
 import ./optics { Optics, repeats_are_ignored }

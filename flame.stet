@@ -1,20 +1,34 @@
-// The steps of analyzing a flame, between sorting its peaks and reporting them. This module only
-// sees the peaks in ascending order, so the order that they were given in can't matter. A peak's
-// rank is its place in that order.
+// The steps that `Instrument.analyze` takes with a flame, each of which has a file in flame/:
+//
+// 1. sorting.stet puts the peaks in ascending order. A peak's rank is its place in that order.
+// 2. sifting.stet sets aside the peaks outside the range, and the echoes.
+// 3. requests.stet looks up each kept peak once, for the lines that it asks for.
+// 4. rounds.stet names a substance in each round. winner.stet finds it, and fates.stet keeps track
+//    of which peaks are still open.
+// 5. report.stet lists each peak under its fate, by the number that it was given with.
 
-part flame/fates, flame/requests, flame/rounds, flame/sifting, flame/winner
-part proofs/flame/fates
+part flame/sorting
+part flame/sifting
+part flame/requests
+part flame/rounds
+part flame/winner
+part flame/fates
+part flame/report
+part proofs/flame/sifting
 part proofs/flame/requests
 part proofs/flame/rounds
-part proofs/flame/sifting
 part proofs/flame/winner
+part proofs/flame/fates
+part proofs/flame/report
 
 import hint
-import ./emission { Index, may_match }
+import ./emission { Analysis, Index, Match, Substance, may_match }
 import ./line { Line }
 import ./optics { Optics, million }
 import ./proofs/keys { is_ascending }
 
+// Takes steps 2 to 4. They only see the sorted peaks, so the order that those were given in can't
+// change what's named.
 pub fn name_substances(
   index: Index,
   optics: Optics,

@@ -1,4 +1,5 @@
-// Names the substances in a whole flame.
+// The public calls that name the substances in a whole flame. flame.stet lists the steps that they
+// take, and terms.stet defines the words in their claims.
 
 part of emission
 
@@ -174,8 +175,8 @@ pub fn Instrument.analyze(self, peaks: [Int], least_score: Int) -> Analysis fail
   if least_score < 1 { fail :least_score_too_low }
 
   numbers = ascending_order(peaks)
-  outcome =
-    name_substances(@index, @optics, @chances, numbers.map(number => peaks[number]), least_score)
+  sorted = numbers.map(number => peaks[number])
+  outcome = name_substances(@index, @optics, @chances, sorted, least_score)
 
   ranks = invert(numbers)
   fates = ranks.map(rank => outcome.fates[rank])
@@ -183,169 +184,8 @@ pub fn Instrument.analyze(self, peaks: [Int], least_score: Int) -> Analysis fail
     fates[peak].suits(peaks[peak], @index.catalogues(), @optics, outcome.winners)
   }
 
-  prove is_permutation(fates, outcome.fates) by { ranks_reorder(numbers, ranks, outcome.fates) }
-  prove every round in 0..outcome.winners.size {
-    count_matched(fates, round) == count_matched(outcome.fates, round)
-      and count_open(fates, round) == count_open(outcome.fates, round)
-  }
-
-  analysis = @report(outcome.winners, fates)
+  proof reordering_keeps_counts(numbers, ranks, outcome.fates, fates, outcome.winners.size)
+  analysis = report(outcome.winners, @chances, fates)
   proof echoes_keep_their_numbers(@optics, peaks, numbers, ranks, outcome.fates, analysis)
   analysis
-}
-
-// Whether this is the catalogue's nearest line to a peak in the range, and is within the tolerance.
-internal spec fn may_match(wavelengths: [Int], optics: Optics, peak: Int, line: Line) -> Bool {
-  opaque
-
-  optics.shortest <= peak <= optics.longest
-    and is_answer(wavelengths, peak, line)
-    and distance(line.wavelength, peak) <= optics.tolerance
-}
-
-spec fn Analysis.times_reported(self, peak: Int) -> Int {
-  @substances.sum(substance => substance.matches.count(each => each.peak == peak))
-    + @unexplained.count(each => each == peak)
-    + @set_aside.count(each => each == peak)
-}
-
-// Whether a peak is less than the resolution from one that was kept, and that's shorter, or else is
-// equal and was given first.
-spec fn Analysis.is_echo(self, peaks: [Int], resolution: Int, peak: Int) -> Bool {
-  require 0 <= peak < peaks.size
-
-  any kept in 0..peaks.size {
-    not @set_aside.has(kept)
-      and (peaks[kept], kept) < (peaks[peak], peak)
-      and peaks[peak] - peaks[kept] < resolution
-  }
-}
-
-// How many peaks were open at the start of a round.
-spec fn Analysis.open_in(self, round: Int) -> Int {
-  require 0 <= round <= @substances.size
-
-  @unexplained.size + @substances[round..].sum(substance => substance.matches.size)
-}
-
-spec fn Analysis.names(self, winners: [Winner]) -> Bool {
-  @substances.size == winners.size and every round, substance in @substances {
-    substance.catalogue == winners[round].catalogue and substance.score == winners[round].score
-  }
-}
-
-spec fn Analysis.credits_nothing_twice(self) -> Bool {
-  every round, substance in @substances {
-    (every earlier in 0..round { @substances[earlier].catalogue != substance.catalogue })
-      and every j in 0..substance.matches.size {
-        every i in 0..j {
-          substance.matches[i].line.wavelength != substance.matches[j].line.wavelength
-        }
-      }
-  }
-}
-
-// Returns the peaks' numbers, from the shortest peak to the longest. The sort is stable, so the
-// earlier of two equal peaks stays first.
-fn ascending_order(peaks: [Int]) -> List<Int> {
-  claim is_permutation(result, range_list(0, peaks.size))
-  claim every number in result { 0 <= number < peaks.size }
-  claim result.map(number => peaks[number]) == peaks.sorted() by {
-    permutation_map(result, range_list(0, peaks.size), number => peaks.get(number) else 0)
-    prove range_list(0, peaks.size).map(number => peaks.get(number) else 0) == peaks
-    prove result.map(number => peaks.get(number) else 0) == result.map(number => peaks[number])
-    prove is_permutation(result.map(number => peaks[number]), peaks)
-  }
-
-  claim every j in 0..result.size {
-    every i in 0..j {
-      (peaks[result[i]], result[i]) < (peaks[result[j]], result[j])
-    }
-  }
-
-  numbers = List.filled_by(peaks.size, number => number)
-  prove numbers == range_list(0, peaks.size)
-  numbers.sorted_by(number => peaks[number])
-}
-
-// Returns where each number is in the list.
-fn invert(numbers: [Int]) -> List<Int> {
-  proved require is_permutation(numbers, range_list(0, numbers.size))
-  claim result.size == numbers.size
-  claim every n in 0..numbers.size { 0 <= result[n] < numbers.size and numbers[result[n]] == n }
-
-  var ranks = List.filled(numbers.size, 0)
-  for rank, number in numbers { ranks[number] = rank }
-
-  ranks
-}
-
-// Lists each peak under its fate.
-fn Instrument.report(self, winners: [Winner], fates: [Fate]) -> Analysis {
-  claim @describes(result.substances, winners, fates, fates.size)
-  claim every peak in result.unexplained { peak < fates.size and fates[peak] is :open }
-  claim every peak in result.set_aside { peak < fates.size and fates[peak] is :set_aside }
-  claim every peak in 0..fates.size { result.set_aside.has(peak) == (fates[peak] is :set_aside) }
-  claim every peak in 0..fates.size { result.times_reported(peak) == 1 }
-  claim every round, substance in result.substances {
-    substance.matches.size == count_matched(fates, round)
-      and result.open_in(round) == count_open(fates, round)
-  }
-
-  var substances = winners.map(winner => {
-    Substance {
-      catalogue: winner.catalogue,
-      chance: @chances[winner.catalogue],
-      score: winner.score,
-      matches: [],
-    }
-  })
-
-  var unexplained = List<Size>(), set_aside = List<Size>()
-  for peak, fate in fates {
-    invariant @describes(substances, winners, fates, peak)
-    invariant every each in 0..fates.size {
-      Analysis { substances, unexplained, set_aside }.times_reported(each) == Int(each < peak)
-    }
-
-    invariant every round, substance in substances {
-      substance.matches.size == count_matched(fates[..peak], round)
-    }
-
-    invariant every round in 0..substances.size {
-      Analysis { substances, unexplained, set_aside }.open_in(round)
-        == count_open(fates[..peak], round)
-    }
-
-    match fate {
-      :matched(credit) => substances[credit.round].matches.push(Match { peak, line: credit.line })
-      :open => unexplained.push(peak)
-      :set_aside => set_aside.push(peak)
-    }
-  }
-
-  Analysis { substances, unexplained, set_aside }
-}
-
-// Whether these are the winners, and each one's matches are among the first `count` fates, in
-// order.
-spec fn Instrument.describes(
-  self,
-  substances: [Substance],
-  winners: [Winner],
-  fates: [Fate],
-  count: Int,
-) -> Bool {
-  substances.size == winners.size and every round, substance in substances {
-    substance.catalogue == winners[round].catalogue
-      and substance.score == winners[round].score
-      and @chances.get(substance.catalogue) == substance.chance
-      and every j, each in substance.matches {
-        each.peak < min(count, fates.size)
-          and (fates[each.peak] is :matched(credit)
-            and credit.round == round
-            and credit.line == each.line)
-          and every i in 0..j { substance.matches[i].peak < each.peak }
-      }
-  }
 }

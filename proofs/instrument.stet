@@ -36,6 +36,29 @@ proof fn echoes_keep_their_numbers(
   prove every rank in 0..peaks.size { ranks[numbers[rank]] == rank }
 }
 
+proof fn reordering_keeps_counts(
+  numbers: [Int],
+  ranks: [Int],
+  by_rank: [Fate],
+  by_number: [Fate],
+  round_count: Int,
+) {
+  require ranks.size == by_rank.size,
+    numbers.size == by_rank.size,
+    is_permutation(numbers, range_list(0, by_rank.size))
+  require every peak in 0..by_rank.size {
+    0 <= ranks[peak] < by_rank.size and numbers[ranks[peak]] == peak
+  }
+
+  require by_number == ranks.map(rank => by_rank[rank])
+  claim every round in 0..round_count {
+    count_matched(by_number, round) == count_matched(by_rank, round)
+      and count_open(by_number, round) == count_open(by_rank, round)
+  }
+
+  prove is_permutation(by_number, by_rank) by { ranks_reorder(numbers, ranks, by_rank) }
+}
+
 proof fn ranks_reorder(numbers: [Int], ranks: [Int], fates: [Fate]) {
   require ranks.size == fates.size,
     numbers.size == fates.size,
