@@ -19,19 +19,23 @@ import ./top { max_stretches, rank_in }
 // The number of levels that are searched at once.
 const lane_count = 16
 
-// A packed block's last word has a bit for each borrowed entry, then a bit for each entry that
+// A packed block's words are its keys, and then these two.
+const first_line_word = key_count  // The offset of the line that the block starts at.
+const bridges_word = key_count + 1
+
+// The word for the bridges has a bit for each borrowed entry, then a bit for each entry that
 // leads to a longer line, and then the count of borrowed entries in earlier blocks.
 const count_shift = 2 * key_count
 const count_limit = 1 << (32 - count_shift)
 
-// The words are the keys, the offset of the line that the block starts at, and the bridges. They're
-// one array so that a row of blocks turns into vectors. The rules show that no subtraction in
-// `offset` can overflow, which spares it six guards. They're checked as each block is built, and
-// the test against the first key is a quick way to pass the second rule.
+// The words are one array so that a row of blocks turns into vectors. The rules show that no
+// subtraction in `offset` can overflow, which spares it six guards. They're checked as each block
+// is built, and the test against the first key is a quick way to pass the second rule.
 type PackedBlock { words: [u32; 8] }
   where words[0] <= words[1] <= words[2] <= words[3] <= words[4] <= words[5]
-    and (words[6] <= words[0]
-      or every slot in 0..key_count { not leads_on(words[7], slot) or words[6] <= words[slot] })
+    and (words[first_line_word] <= words[0] or every slot in 0..key_count {
+      not leads_on(words[bridges_word], slot) or words[first_line_word] <= words[slot]
+    })
 
 // Whether an entry is the catalogue's own, and the last of its repeats.
 inline fn leads_on(bridges: u32, slot: Int) -> Bool {
@@ -249,13 +253,13 @@ inline fn PackedBlock.next_block(self, slot: u32) -> Count {
   require slot <= key_count
 
   earlier_slots = (u32(1) << slot) - 1
-  (@words[7] >> count_shift) + u32((@words[7] & earlier_slots).count_ones())
+  (@words[bridges_word] >> count_shift) + u32((@words[bridges_word] & earlier_slots).count_ones())
 }
 
 // Returns the offset of the nearest line. The steps are written out so that their guards are
 // proved.
 inline fn PackedBlock.offset(self, key: u32) -> u32 {
-  halfway = @pass(2, key, @pass(1, key, @pass(0, key, @words[6])))
+  halfway = @pass(2, key, @pass(1, key, @pass(0, key, @words[first_line_word])))
   @pass(5, key, @pass(4, key, @pass(3, key, halfway)))
 }
 
@@ -263,7 +267,11 @@ inline fn PackedBlock.offset(self, key: u32) -> u32 {
 inline fn PackedBlock.pass(self, slot: Int, key: u32, offset: u32) -> u32 {
   require 0 <= slot < key_count
 
-  if (@words[slot] < key) & leads_on(@words[7], slot) { @words[slot] - offset } else { offset }
+  if (@words[slot] < key) & leads_on(@words[bridges_word], slot) {
+    @words[slot] - offset
+  } else {
+    offset
+  }
 }
 
 // A block's number in its level. The top list gives it as a Count and a little more.
@@ -405,6 +413,9 @@ pub simd fn Compact.nearest(self, peak: Int) -> List<Line?> {
     }
   }
 
+  // The loop above gives every level a line, so that it needs no test for each. That includes the
+  // levels that fill up the last stretch, and the empty catalogues, whose blocks look like those of
+  // one line at the shortest wavelength.
   answers.truncate(@catalogue_count)
   for done, depth in @empty_catalogues {
     invariant answers.size == @catalogue_count
@@ -458,7 +469,7 @@ fn unpack(blocks: [PackedBlock], shortest: Origin, level: ProofOnly<Level<u32>>)
 
   var wavelengths = List<Int>()
   for number, block in blocks {
-    var offset = block.words[6]
+    var offset = block.words[first_line_word]
     for slot in 0..block_size {
       invariant are_read(wavelengths, level, number * block_size + slot)
       invariant slot == block_size
@@ -467,7 +478,9 @@ fn unpack(blocks: [PackedBlock], shortest: Origin, level: ProofOnly<Level<u32>>)
       proof key_gives_next_offset(level, number * block_size + slot, shortest)
       wavelength = shortest + Int(offset)
       if wavelengths.last() != wavelength { wavelengths.push(wavelength) }
-      if slot < key_count and leads_on(block.words[7], slot) { offset = block.words[slot] - offset }
+      if slot < key_count and leads_on(block.words[bridges_word], slot) {
+        offset = block.words[slot] - offset
+      }
     }
   }
 

@@ -26,11 +26,13 @@ spec fn is_packed(words: [u32; 8], level: Level<u32>, number: Int, shortest: Int
   opaque
 
   first = number * block_size
-  words[6] == offset_at(level, first, shortest)
-    and words[7] >> count_shift == level.borrowed_before(first)
-    and level.has_bits(number, words[7])
+  words[first_line_word] == offset_at(level, first, shortest)
+    and words[bridges_word] >> count_shift == level.borrowed_before(first)
+    and level.has_bits(number, words[bridges_word])
     and (every slot in 0..key_count { words[slot] == level.key(first + slot) })
-    and every slot in 0..key_count { leads_on(words[7], slot) == moves_on(level, first + slot) }
+    and every slot in 0..key_count {
+      leads_on(words[bridges_word], slot) == moves_on(level, first + slot)
+    }
 }
 
 // Taking a line from its key gives the next line.
@@ -50,15 +52,19 @@ proof fn packed_words_are_in_order(words: [u32; 8], level: Level<u32>, number: I
     number >= 0,
     is_packed(words, level, number, shortest)
   claim words[0] <= words[1] <= words[2] <= words[3] <= words[4] <= words[5]
-  claim every slot in 0..key_count { not leads_on(words[7], slot) or words[6] <= words[slot] }
+  claim every slot in 0..key_count {
+    not leads_on(words[bridges_word], slot) or words[first_line_word] <= words[slot]
+  }
 
   first = number * block_size
   prove every slot in 1..key_count { words[slot - 1] <= words[slot] } by {
     merged.keys_ascend(level, first + slot - 1, first + slot)
   }
 
-  prove every slot in 0..key_count { not leads_on(words[7], slot) or words[6] <= words[slot] } by {
-    merged.bits_count_borrowed(level, number, words[7], slot)
+  prove every slot in 0..key_count {
+    not leads_on(words[bridges_word], slot) or words[first_line_word] <= words[slot]
+  } by {
+    merged.bits_count_borrowed(level, number, words[bridges_word], slot)
     key_gives_next_offset(level, first + slot, shortest)
   }
 }
@@ -86,7 +92,7 @@ proof fn packed_search(
   offsets = range_list(0, block_size).map(slot => offset_at(level, first + slot, shortest))
   prove every slot in 0..key_count {
     offsets[slot + 1]
-      == if leads_on(block.words[7], slot) {
+      == if leads_on(block.words[bridges_word], slot) {
         block.words[slot] - offsets[slot]
       } else {
         offsets[slot]
@@ -108,16 +114,18 @@ proof fn packed_bridge(
   require is_packed(block.words, level, number, shortest), number >= 0, slot <= key_count
   claim block.next_block(slot) == level.borrowed_before(number * block_size + slot)
 
-  merged.bits_count_borrowed(level, number, block.words[7], slot)
-  bits.count_ones_adds_bits(block.words[7], slot)
+  merged.bits_count_borrowed(level, number, block.words[bridges_word], slot)
+  bits.count_ones_adds_bits(block.words[bridges_word], slot)
 }
 
 proof fn passes_follow_offsets(block: PackedBlock, key: u32, stop: Int, offsets: [Int]) {
-  require 0 <= stop <= key_count, offsets.size == block_size, offsets[0] == block.words[6]
+  require 0 <= stop <= key_count,
+    offsets.size == block_size,
+    offsets[0] == block.words[first_line_word]
   require every slot in 0..key_count { (block.words[slot] < key) == (slot < stop) }
   require every slot in 0..key_count {
     offsets[slot + 1]
-      == if leads_on(block.words[7], slot) {
+      == if leads_on(block.words[bridges_word], slot) {
         block.words[slot] - offsets[slot]
       } else {
         offsets[slot]
