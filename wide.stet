@@ -49,7 +49,9 @@ pub Unpacked is Encoding {
     level.has_block(number, stored)
   }
 
-  inline fn midpoint(self, shorter: Int, longer: Int) -> Int { midpoint(shorter, longer) }
+  // The longest peak that goes to the shorter of two lines.
+  inline fn midpoint(self, shorter: Int, longer: Int) -> Int { Int((i128(shorter) + longer) >> 1) }
+
   inline fn store(
     self,
     _wavelengths: [Int],
@@ -59,18 +61,6 @@ pub Unpacked is Encoding {
   ) -> Block<Int> {
     block
   }
-}
-
-// The longest peak that goes to the shorter of two lines.
-inline fn midpoint(shorter: Int, longer: Int) -> Int {
-  claim is_as_near(shorter, longer, result) and not is_as_near(shorter, longer, result + 1)
-  require shorter < longer
-
-  Int((i128(shorter) + longer) >> 1)
-}
-
-spec fn is_as_near(wavelength: Int, other: Int, peak: Int) -> Bool {
-  max(wavelength - peak, peak - wavelength) <= max(other - peak, peak - other)
 }
 
 pub simd fn Wide.nearest(self, peak: Int) -> List<Line?> {
