@@ -20,8 +20,9 @@ pub fn Optics.resolves(self, shorter: Int, peak: Int) -> Bool {
 
 // Returns how far a line is from a peak, or none if that's more than the tolerance.
 pub fn Optics.distance_if_near(self, line: Int, peak: Int) -> Int? {
-  gap = i128(max(line, peak)) - min(line, peak)
-  if gap <= @tolerance { Int(gap) } else { none }
+  // A gap that's too large for an Int is more than any tolerance.
+  gap = try max(line, peak).checked_sub(min(line, peak))
+  if gap <= @tolerance { gap } else { none }
 }
 
 // What a chance means, counted one wavelength at a time.
