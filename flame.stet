@@ -21,7 +21,6 @@ part proofs/flame/winner
 part proofs/flame/fates
 part proofs/flame/report
 
-import hint
 import ./emission { Analysis, Index, Match, Substance, may_match }
 import ./line { Line }
 import ./optics { Optics, million }

@@ -29,8 +29,6 @@ fn gather_requests(
 
   claim Index.nearest.calls.size <= peaks.size
 
-  // A flame spends much of its time in this loop, which is quicker with the registers to itself.
-  hint.no_inline()
   var requests = List.filled(catalogue_count, List<Request>())
   for rank, peak in peaks {
     invariant requests.size == catalogue_count and Index.nearest.calls.size <= rank
