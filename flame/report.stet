@@ -25,6 +25,7 @@ pub fn report(winners: [Winner], chances: [Int], fates: [Fate]) -> Analysis {
 
   var unexplained = List<Size>(), set_aside = List<Size>()
   for peak, fate in fates {
+    // The peaks so far are each listed once, under their own fates.
     invariant are_reported(substances, winners, chances, fates, peak)
     invariant every each in 0..fates.size {
       Analysis { substances, unexplained, set_aside }.times_reported(each) == Int(each < peak)

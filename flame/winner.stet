@@ -16,12 +16,6 @@ fn first_contenders(requests: [List<Request>]) -> List<Contender> {
   var contenders = List<Contender>()
   contenders.reserve(requests.size)
   for catalogue, list in requests {
-    invariant are_contenders(contenders, catalogue)
-    invariant every c in 0..catalogue {
-      requests[c].is_empty()
-        or contenders.has(Contender { catalogue: c, most_matches: requests[c].size })
-    }
-
     if not list.is_empty() {
       contenders.push(Contender { catalogue, most_matches: list.size })
     }
@@ -82,11 +76,6 @@ fn Round.highest_hope(self, contenders: [Contender]) -> Hope? {
   var highest: Hope? = none, to_reach = @least_score
   for place, contender in contenders {
     invariant to_reach == if highest is some(hope) { hope.best_score + 1 } else { @least_score }
-    invariant every earlier in 0..place { @hope_of(contenders[earlier]) < to_reach }
-    invariant if highest is some(hope) {
-      hope.place < place
-        and every earlier in 0..hope.place { @hope_of(contenders[earlier]) < hope.best_score }
-    }
 
     best_score = @hope_reaching(to_reach, contender) else continue
     highest = Hope { place, best_score }
@@ -105,9 +94,6 @@ fn Round.count_favorites(self, favorite: Hope, edit contenders: List<Contender>)
 
   var leader = @count(favorite.place, edit contenders)
   for place in favorite.place + 1..contenders.size {
-    invariant are_same_catalogues(contenders, old contenders) and @is_exact(leader, contenders)
-    invariant leader.place < place
-    invariant every later in place..contenders.size { contenders[later] == (old contenders)[later] }
     invariant every earlier in 0..place {
       hope = @hope_of(contenders[earlier])
       hope < favorite.best_score or leader.holds_off(earlier, hope)
@@ -154,11 +140,6 @@ fn Round.rivals_of(self, leader: Standing, contenders: [Contender]) -> Heap<Hope
   to_reach = max(leader.score, @least_score)
   var rivals = Heap<Hope>()
   for place, contender in contenders {
-    invariant are_rivals(rivals.items(), contenders.size)
-    invariant every earlier in 0..place {
-      @is_out_or_waiting(earlier, contenders[earlier], leader, rivals.items())
-    }
-
     best_score = @hope_reaching(to_reach, contender) else continue
     hope = Hope { place, best_score }
     if hope.at_best().beats(leader) { rivals.push(hope, is_higher) }

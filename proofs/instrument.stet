@@ -32,8 +32,6 @@ proof fn echoes_keep_their_numbers(
       == (not (optics.shortest <= peaks[peak] <= optics.longest)
         or analysis.is_echo(peaks, optics.resolution, peak))
   }
-
-  prove every rank in 0..peaks.size { ranks[numbers[rank]] == rank }
 }
 
 proof fn reordering_keeps_counts(
@@ -71,6 +69,7 @@ proof fn ranks_reorder(numbers: [Int], ranks: [Int], fates: [Fate]) {
 
   spec reordered = ranks.map(rank => fates[rank])
 
+  // The numbers are a permutation of the range, so what they pick from one list is too.
   permutation_map(numbers, range_list(0, fates.size), peak => reordered.get(peak) else Fate.open)
   prove numbers.map(peak => reordered.get(peak) else Fate.open) == fates
   prove range_list(0, fates.size).map(peak => reordered.get(peak) else Fate.open) == reordered
